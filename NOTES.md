@@ -1,0 +1,17 @@
+# Notes
+
+## Open questions
+- **What does a skipped agent's "turn" mean?** A pointer that moved on to the agent after the receiver would pass the skipped agent, which the spec forbids. So a team is a line: the first agent who can take a ticket gets it and goes to the back, and everyone else stays put. A skipped agent gets the next ticket once they can take one, but isn't owed the ones they missed.
+- **Can a waiting ticket be closed, such as spam in triage?** Not today. The spec has every ticket with one agent or in one queue, so only an assigned ticket can be closed, and it stays that agent's.
+- **What if a lead lowers a capacity below what the agent holds?** It's refused. The lead can set the agent offline until they've closed enough.
+- **Does priority order a queue?** No. Only rules read it, and a queue is served oldest ticket first.
+- **How does a ticket leave triage?** A lead sends it to a team. New rules apply only to tickets that arrive later.
+
+## Rules that must always hold
+1. A ticket goes to the team of the first rule that matches it, or to triage if none does.
+2. No agent holds more open tickets than their capacity.
+3. An agent loses their turn only by receiving a ticket, and a ticket goes to the first agent in line who is online and has room.
+4. Every ticket is with exactly one agent, or waits in exactly one queue.
+5. A ticket doesn't stay waiting while someone in its team could take it, and a newer ticket doesn't overtake it.
+6. A lead can see why each ticket went where it did.
+7. An agent sees and closes only their own tickets, and only leads change teams and rules.
