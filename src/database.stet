@@ -1,0 +1,33 @@
+// The tables. `stet test` checks every statement in the program against them.
+import server/db
+import server/idempotency_sql
+import server/jobs_sql
+
+pub type Migrations {}
+
+// At startup the server runs any of these that it hasn't run before. To change a table, add a step
+// at the end, and never edit one that has run.
+pub Migrations is db.Schema {
+  steps = [
+    // Another app has another id, so neither starts on the other's database. Only change it if you
+    // copy this project to begin a new app.
+    db.app_id("971eaaedde5dbf1e"),
+    idempotency_sql.create_table,
+    jobs_sql.create_calls_table,
+    db.step(
+      "create_account",
+      """
+        create table account (
+          id bigserial primary key,
+          name text not null,
+          role text not null,
+          token_hash bytea unique);
+        insert into account (name, role) values ('admin', 'lead')
+        """,
+    ),
+    db.step(
+      "create_team",
+      "create table team (id bigserial primary key, name text not null unique)",
+    ),
+  ]
+}
