@@ -1,0 +1,99 @@
+// Which team a ticket goes to. This is plain code on plain values, with no database.
+import error
+import filters { Filter }
+import json { Json }
+import sql { Row }
+
+pub type Channel = mail | web
+pub Channel is Json
+pub Channel is Row
+
+// An address can be 320 bytes long, and a line of a mail's header 998.
+pub type Sender = Text where 1 <= it.size <= 320
+pub type Subject = Text where it.char_count() <= 1000
+pub type Body = Text where it.size <= 100_000
+
+// What a ticket says, which is all that a rule can ask about.
+pub data Message is Json, Row {
+  channel: Channel,
+  sender: Sender,
+  subject: Subject,
+  body: Body = "",
+  priority: Int = 0,
+}
+
+pub fn Message.fields(self) -> filters.Record {
+  Map.of_pairs([
+    ("channel", :text(@channel.name)),
+    ("sender", :text(@sender)),
+    ("subject", :text(@subject)),
+    ("body", :text(@body)),
+    ("priority", :int(@priority)),
+  ])
+}
+
+// A filter that is true or false of every message.
+pub type Condition { filter: Filter }
+
+// Fails with 400 unless the text is a filter that can be tried on any message.
+pub fn Condition.parse(text: Str) -> Condition {
+  filter = filters.parse(text)
+  if filter.paths() is none { fail error.bad_request("the condition is nested too deeply") }
+  check_parts(filter, Message { channel: :mail, sender: "anyone", subject: "" }.fields())
+  Condition { filter }
+}
+
+// An `and` or an `or` stops at the first part that decides it, so trying the whole filter on a
+// sample would miss a mistake in a later part.
+fn check_parts(filter: Filter, sample: filters.Record) {
+  match filter {
+    :all_of(parts) | :any_of(parts) | :none_of(parts) => {
+      for part in parts { check_parts(part, sample) }
+    }
+    :compare(left, _, right) => {
+      check_field(left, sample)
+      check_field(right, sample)
+      check_types(filter, sample)
+    }
+    :one_of(operand, values) => {
+      check_field(operand, sample)
+      for value in values { check_types(:one_of(operand, [value]), sample) }
+    }
+    :is_null(operand) => check_field(operand, sample)
+    :exists(_, _) => fail unknown_field()
+  }
+}
+
+fn check_field(operand: filters.Operand, sample: filters.Record) {
+  if operand is :field(name) and not sample.has(name.text) { fail unknown_field() }
+}
+
+fn unknown_field() -> error.Error {
+  error.bad_request(
+    "a ticket's fields are channel, sender, subject, body and priority, and text goes in quotes"
+  )
+}
+
+fn check_types(comparison: Filter, sample: filters.Record) {
+  if comparison.matches(sample) is none {
+    fail error.bad_request("priority compares with numbers, and the other fields with text")
+  }
+}
+
+pub fn Condition.matches(self, fields: filters.Record) -> Bool {
+  @filter.matches(fields) else panic("a condition that was accepted fits every message")
+}
+
+// Returns the position of the first condition that the message meets, or none for triage.
+pub fn first_match(conditions: [Condition], message: Message) -> Size? {
+  claim (result is none)
+    == every condition in conditions { not condition.matches(message.fields()) }
+  claim if result is some(at) {
+    at < conditions.size
+      and conditions[at].matches(message.fields())
+      and every earlier in 0..at { not conditions[earlier].matches(message.fields()) }
+  }
+
+  fields = message.fields()
+  conditions.find_where(condition => condition.matches(fields))
+}

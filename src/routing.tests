@@ -1,0 +1,90 @@
+fn mail(subject: Subject, priority: Int = 0) -> Message {
+  Message { channel: :mail, sender: "kim@example.com", subject, body: "Order 17", priority }
+}
+
+fn route(conditions: [Str], message: Message) -> Size? {
+  first_match(conditions.map(text => Condition.parse(text)), message)
+}
+
+test "the first rule that matches wins" {
+  rules = [
+    `priority >= 3 and subject contains "refund"`,
+    `subject contains "refund"`,
+    "priority > 4",
+  ]
+  expect route(rules, mail("My REFUND, please", 3)) == some(0)
+  expect route(rules, mail("refund", 5)) == some(0)
+  expect route(rules, mail("refund", 2)) == some(1)
+  expect route(rules, mail("hello", 5)) == some(2)
+  expect route(rules, mail("", 4)) is none
+  expect route([], mail("refund")) is none
+}
+
+test "a rule reads each field by its name" {
+  message = mail("Hello", -7)
+  for condition in [
+    `channel = "mail"`,
+    `sender like "%@example.com"`,
+    `subject = "Hello"`,
+    `body starts_with "order"`,
+    "priority in (1, -7)",
+  ] {
+    expect route(["not ({condition})", condition], message) == some(1)
+  }
+
+  expect route([`channel = "mail"`, `channel = "web"`], Message { ..message, channel: :web })
+    == some(1)
+}
+
+test "a mistake is refused, even in a part that most tickets wouldn't reach" {
+  mistake = each(
+    "",
+    "priority >=",
+    "urgency > 3",
+    "subject contains refund",
+    "subject > 3",
+    "priority contains 3",
+    `priority in (0, "high")`,
+    "subject",
+    "colour = null",
+    `customer.plan = "gold"`,
+    "^priority = 1",
+  )
+
+  expect Condition.parse(each("", "true or ", "false and ") + mistake) fails error.Error {
+    status: 400,
+    ..,
+  }
+}
+
+test "a condition that is nested too deeply is refused" {
+  text = "not (".repeat(400) + "priority = 1" + ")".repeat(400)
+  expect Condition.parse(text) fails error.Error { status: 400, .. }
+}
+
+const operands: [Str] = [
+  "channel",
+  "subject",
+  "priority",
+  "3",
+  "2.5",
+  "99999999999999999999",
+  `"a%"`,
+  "true",
+  "null",
+  "2027-01-07",
+]
+
+const operators: [Str] = ["=", "!=", "<", ">=", "contains", "starts_with", "like", "in"]
+
+test "a condition that is accepted has an answer for any message" (message: Message) {
+  for left in operands {
+    for operator in operators {
+      for right in operands {
+        other = if operator == "in" { "(3, {right})" } else { "{right}" }
+        condition = Condition.parse("{left} {operator} {other}") catch _ { continue }
+        expect condition.filter.matches(message.fields()) is not none
+      }
+    }
+  }
+}
