@@ -40,6 +40,10 @@ pub fn sign_in(request: http.SignInRequest, admin_token: keys.Key) -> auth.SignI
   })
 }
 
+pub fn account_id(caller_id: Str) -> Int {
+  caller_id.to_int() else panic("sign_in names each caller by their account's id")
+}
+
 // ## Tables
 
 pub type Accounts {}
@@ -62,3 +66,16 @@ pub Teams is row_ids.Table {
 }
 
 pub fn teams(_: Lead) -> sql.Writable<Teams, sql.Everyone> { Teams.rows() }
+
+pub type RuleLists {}
+RuleLists is tables.Shared { name = "rule_list" }
+
+pub type Rules {}
+Rules is tables.Shared { name = "rule" }
+
+// Every ticket is tried against the rules, whoever hands it in.
+pub fn rule_lists() -> sql.Rows<RuleLists> { RuleLists.rows().read_only() }
+pub fn rules() -> sql.Rows<Rules> { Rules.rows().read_only() }
+
+pub fn rule_lists_to_write(_: Lead) -> sql.Writable<RuleLists, sql.Everyone> { RuleLists.rows() }
+pub fn rules_to_write(_: Lead) -> sql.Writable<Rules, sql.Everyone> { Rules.rows() }

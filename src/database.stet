@@ -29,5 +29,24 @@ pub Migrations is db.Schema {
       "create_team",
       "create table team (id bigserial primary key, name text not null unique)",
     ),
+
+    // Each save of the rules is a new version, so a ticket's history can point at the old ones.
+    db.step(
+      "create_rule",
+      """
+        create table rule_list (
+          version bigint primary key,
+          saved_by bigint not null references account,
+          saved_at timestamptz not null default now());
+        insert into rule_list (version, saved_by) values (0, 1);
+        create table rule (
+          version bigint not null references rule_list,
+          position bigint not null,
+          name text not null,
+          condition text not null,
+          team_id bigint not null references team,
+          primary key (version, position))
+        """,
+    ),
   ]
 }

@@ -11,11 +11,13 @@ import server/http
 import ./access { Role }
 import ./accounts
 import ./database
+import ./rules
 import ./teams
 
 fn add_routes(edit router: http.Router<Text>) {
   accounts.add_routes(edit router)
   teams.add_routes(edit router)
+  rules.add_routes(edit router)
   router.health("/healthz", () => true)
 }
 
@@ -29,7 +31,7 @@ pub fn main() {
     fail config.invalid("ADMIN_TOKEN", "it's under 16 bytes, so it could be guessed")
   }
 
-  http_config = http.Config { max_body: 65_536, staff_role: Int(Role.lead) }
+  http_config = http.Config { max_body: 1 << 20, staff_role: Int(Role.lead) }
 
   // Check the settings first, since a migration can't be undone.
   http_config.validate(host)

@@ -3,7 +3,7 @@
 import json
 import keys { FakeKeys }
 import server/db { Schema }
-import server/scenarios { TestClient, as_user }
+import server/scenarios { Reply, TestClient, as_user }
 import server/test_db
 import ./database
 import ./main
@@ -33,4 +33,18 @@ pub fn add_account(name: Str, role: Str) -> Account {
 
 pub fn add_team(name: Str) -> Int {
   lead().post("/teams", json.object().put("name", name).finish()).int_at("id")
+}
+
+// Replaces the rules with these conditions, each with its team.
+pub fn set_rules(rules: [(Str, Int)]) -> Reply {
+  listed = rules.map(((condition, team_id)) => {
+    json.object()
+      .put("name", "to {team_id}")
+      .put("condition", condition)
+      .put("team_id", team_id)
+      .finish()
+  })
+
+  version = lead().get("/rules").int_at("version")
+  lead().put("/rules", "\{\"version\":{version},\"rules\":[{listed.join(",")}]}")
 }

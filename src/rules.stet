@@ -1,0 +1,96 @@
+// The ordered list of routing rules. It's replaced as a whole, and every version is kept.
+import error
+import json { Json }
+import sql { Row }
+import server/db { Tx }
+import server/http
+import server/row
+import server/verbs { Verbs }
+import ./access { Lead }
+import ./routing { Condition }
+
+pub fn add_routes(edit router: http.Router<Text>) {
+  router.query("GET /rules", show_current)
+  router.query("GET /rules/:version", show_version)
+  router.change("PUT /rules", replace_rules)
+}
+
+type Name = Text where 1 <= it.char_count() <= 100
+type ConditionText = Text where it.char_count() <= 1000
+
+data Rule is Json, Row { name: Name, condition: ConditionText, team_id: Int }
+
+// A rule's position counts from 1.
+data PlacedRule is Json, Row { position: Int, name: Text, condition: Text, team_id: Int }
+
+data Saving is Row { saved_by: Int, saved_at: Moment }
+data RuleList is Json { version: Int, saved_by: Int, saved_at: Moment, rules: List<PlacedRule> }
+
+fn current_version(edit tx: Tx) -> Int {
+  row.required(
+    tx.one<Int>("select version from {access.rule_lists()} order by version desc limit 1")
+  )
+}
+
+fn rules_of(edit tx: Tx, version: Int) -> List<PlacedRule> {
+  tx.all<PlacedRule>("select * from {access.rules()} where version = {version} order by position")
+}
+
+fn show_current(lead: Lead, edit tx: Tx) -> RuleList {
+  version = current_version(edit tx)
+  show_version(lead, edit tx, version)
+}
+
+fn show_version(_: Lead, edit tx: Tx, version: Int) -> RuleList {
+  saving =
+    error.found(tx.one<Saving>("select * from {access.rule_lists()} where version = {version}"))
+  RuleList {
+    version,
+    saved_by: saving.saved_by,
+    saved_at: saving.saved_at,
+    rules: rules_of(edit tx, version),
+  }
+}
+
+type Rules = List<Rule> where it.size <= 200
+
+// `version` is the one that the lead began from, so that they can't undo an edit they haven't seen.
+data Replacement is Json { version: Int, rules: Rules }
+data Saved is Json { version: Int }
+data RuleRow is Row { version: Int, position: Int, rule: Rule }
+
+fn replace_rules(lead: Lead, edit tx: Tx, new: Replacement) -> Saved {
+  check_rules(lead, edit tx, new.rules)
+  if new.version != current_version(edit tx) { fail stale_version() }
+
+  // If two leads save at once, the primary key lets only one have the next version.
+  version = tx.execute_one<Int>("""
+    insert into {access.rule_lists_to_write(lead)} (version, saved_by)
+    values ({new.version + 1}, {access.account_id(lead.id)})
+    on conflict (version) do nothing returning version
+    """)
+    else fail stale_version()
+
+  rows =
+    List.filled_by(new.rules.size, at => RuleRow { version, position: at + 1, rule: new.rules[at] })
+  _ = tx.insert_all(access.rules_to_write(lead), rows)
+  Saved { version }
+}
+
+fn stale_version() -> error.Error {
+  error.conflict("that isn't the current version of the rules", code: "stale_version")
+}
+
+fn check_rules(lead: Lead, edit tx: Tx, rules: [Rule]) {
+  named = rules.map(rule => rule.team_id)
+  known = tx.all<Int>("select id from {access.teams(lead)} where id = any({named})")
+  for at, rule in rules {
+    _ = Condition.parse(rule.condition) catch e {
+      fail error.with_field(e, "rules[{at}].condition")
+    }
+
+    if not known.has(rule.team_id) {
+      fail error.with_field(error.bad_request("there's no such team"), "rules[{at}].team_id")
+    }
+  }
+}

@@ -1,0 +1,46 @@
+import keys
+import tasks
+import server/scenarios
+import ./scene { add_team, lead, set_rules, with_server }
+
+with scenarios
+with Keys, keys.KeyChecks = scene.server_keys()
+
+test "rules keep their order, and earlier versions can still be read" {
+  with_server(() => {
+    expect lead().get("/rules").json_at("rules") == "[]"
+    (billing, general) = (add_team("billing"), add_team("general"))
+    expect set_rules([("priority >= 3", billing), ("true", general)]).int_at("version") == 1
+    expect set_rules([("true", general), ("priority >= 3", billing)]).int_at("version") == 2
+
+    expect lead().get("/rules").int_at("rules.1.team_id") == billing
+    expect lead().get("/rules/1").json_at("rules.0")
+      == `{"position":1,"name":"to 1","condition":"priority >= 3","team_id":1}`
+    expect lead().get("/rules/3").status() == 404
+
+    expect set_rules([]).status() == 200
+    expect lead().get("/rules").json_at("rules") == "[]"
+  })
+}
+
+test "a list with a bad rule is refused whole, and the reply says which" {
+  with_server(() => {
+    team = add_team("billing")
+    for condition in ["priority >", "urgency > 3", "subject > 3"] {
+      refused = set_rules([("true", team), (condition, team)])
+      expect refused.status() == 400 and refused.text_at("field") == "rules[1].condition"
+    }
+
+    expect set_rules([("true", team + 1)]).text_at("field") == "rules[0].team_id"
+    expect lead().get("/rules").int_at("version") == 0
+  })
+}
+
+test "when two leads save the same version, only one succeeds" {
+  with_server(() => {
+    statuses = tasks.map_index(2, _ => lead().put("/rules", `{"version":0,"rules":[]}`).status())
+    expect statuses.sorted() == [200, 409]
+    expect lead().put("/rules", `{"version":0,"rules":[]}`).text_at("code") == "stale_version"
+    expect lead().put("/rules", `{"version":7,"rules":[]}`).text_at("code") == "stale_version"
+  })
+}
