@@ -1,0 +1,132 @@
+// One team's agents, the line that they stand in, and the open tickets that they hold. This is
+// plain code on plain values, with no database.
+//
+// Whose turn it is isn't a pointer into a fixed circle, since that would have to move past an agent
+// who is skipped. Instead the agent who receives a ticket goes to the back of the line, and nobody
+// else moves.
+import error
+import json { Json }
+import maps
+import sql { Row }
+
+// A change loads all of a team's open tickets, so these two bound its cost.
+pub type Capacity = Int where 0 <= it <= 100
+pub const max_agents = 200
+
+// The agent with the lowest place is at the front of the line.
+pub data Agent is Row { capacity: Capacity, is_online: Bool, place: Int }
+pub data Assignment is Row { agent_id: Int }
+pub data Line is Row { next_place: Int = 0 }
+
+// `agents` is keyed by their accounts' ids, and `open` by the tickets'.
+pub data Roster {
+  line: Line = Line {},
+  agents: Map<Int, Agent> = Map(),
+  open: Map<Int, Assignment> = Map(),
+}
+
+pub fn Roster.load(self, agent_id: Int) -> i128 {
+  maps.count(@open, held => held.agent_id == agent_id)
+}
+
+pub fn Roster.is_valid(self) -> Bool {
+  (every id, agent in @agents {
+    @load(id) <= agent.capacity and agent.place < @line.next_place
+  }) and (every _, held in @open { @agents.has(held.agent_id) })
+}
+
+fn Roster.can_take(self, id: Int, agent: Agent) -> Bool {
+  agent.is_online and @load(id) < agent.capacity
+}
+
+pub fn Roster.has_room(self) -> Bool {
+  claim result == any id, agent in @agents { agent.is_online and @load(id) < agent.capacity }
+
+  @agents.any((id, agent) => @can_take(id, agent))
+}
+
+pub fn Roster.in_line(self) -> List<MapEntry<Int, Agent>> {
+  @agents.entry_list().sorted_by(entry => entry.value.place)
+}
+
+// Returns the agent who would get the next ticket.
+pub fn Roster.next_agent(self) -> Int? {
+  claim (result is not none) == @has_room()
+  claim if result is some(chosen) {
+    @agents.get(chosen) is some(first) and @can_take(chosen, first) and every id, other in @agents {
+      if other.place < first.place { not @can_take(id, other) }
+    }
+  }
+
+  line = @in_line()
+  line.first_where(entry => @can_take(entry.key, entry.value))?.key
+}
+
+pub type Obstacle = offline | at_capacity
+pub data Skip is Json { agent_id: Int, because: Obstacle }
+
+// `skipped` has those who were ahead of the agent, from the front of the line.
+pub data Handout { ticket_id: Int, agent_id: Int, skipped: List<Skip> }
+
+fn Roster.skipped_for(self, place: Int) -> List<Skip> {
+  @in_line().filter(entry => entry.value.place < place).map(entry => Skip {
+    agent_id: entry.key,
+    because: if entry.value.is_online { :at_capacity } else { :offline },
+  })
+}
+
+// Gives the ticket to the first agent in line who can take it, or returns none if nobody can.
+pub fn Roster.assign(edit self, ticket_id: Int) -> Handout? {
+  require not @open.has(ticket_id)
+
+  claim result?.agent_id == (old self).next_agent()
+  claim if result is none { identical(self, old self) }
+  claim if result is some(given) {
+    given.ticket_id == ticket_id
+      and @open.get(ticket_id) == some(Assignment { agent_id: given.agent_id })
+      and @agents[given.agent_id].place == (old self).line.next_place
+      and every other: Int {
+        other == given.agent_id or @agents.get(other) == (old @agents).get(other)
+      }
+  }
+
+  agent_id = try @next_agent()
+  skipped = @skipped_for(@agents[agent_id].place)
+  @open[ticket_id] = Assignment { agent_id }
+  @agents[agent_id].place = @line.next_place
+  @line.next_place += 1
+  Handout { ticket_id, agent_id, skipped }
+}
+
+pub fn Roster.close(edit self, ticket_id: Int) {
+  if not @open.has(ticket_id) {
+    fail error.conflict("the ticket isn't open", code: "not_open")
+  }
+
+  _ = @open.swap_remove(ticket_id)
+}
+
+// A new agent starts at the back of the line.
+pub fn Roster.join(edit self, agent_id: Int, capacity: Capacity, is_online: Bool) {
+  if @agents.size >= max_agents {
+    fail error.conflict("a team can have {max_agents} agents", code: "team_full")
+  }
+
+  maps.insert(edit @agents, agent_id, Agent { capacity, is_online, place: @line.next_place })
+  @line.next_place += 1
+}
+
+pub fn Roster.set_online(edit self, agent_id: Int, is_online: Bool) {
+  edit agent = @agents.get(agent_id) else fail error.not_found()
+  agent.is_online = is_online
+}
+
+pub fn Roster.set_capacity(edit self, agent_id: Int, capacity: Capacity) {
+  load = @load(agent_id)
+  edit agent = @agents.get(agent_id) else fail error.not_found()
+  if capacity < load {
+    fail error.conflict("the agent holds {load} open tickets", code: "over_capacity")
+  }
+
+  agent.capacity = capacity
+}
