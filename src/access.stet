@@ -8,6 +8,7 @@ import server/auth
 import server/http { Staff }
 import server/row_ids
 import server/tables
+import server/verbs
 
 // ## Callers
 
@@ -18,6 +19,11 @@ pub Role is Json
 pub Role is Row
 
 pub type Lead = Staff<Text>
+pub type AgentOrLead = verbs.HasRole<Text, 1>
+
+expect Int(Role.agent) == 1
+
+pub fn is_lead(user: AgentOrLead) -> Bool { user.caller.role == Int(Role.lead) }
 
 // The first migration adds this account, which is a lead.
 const admin_id: Str = "1"
@@ -79,3 +85,16 @@ pub fn rules() -> sql.Rows<Rules> { Rules.rows().read_only() }
 
 pub fn rule_lists_to_write(_: Lead) -> sql.Writable<RuleLists, sql.Everyone> { RuleLists.rows() }
 pub fn rules_to_write(_: Lead) -> sql.Writable<Rules, sql.Everyone> { Rules.rows() }
+
+pub type Tickets {}
+Tickets is tables.Shared { name = "ticket" }
+
+// A lead sees every ticket, and an agent only their own.
+pub fn visible_tickets(user: AgentOrLead) -> sql.Rows<Tickets> {
+  everyones = Tickets.rows().read_only()
+  if is_lead(user) { return everyones }
+  everyones.where("agent_id = {account_id(user.caller.id)}")
+}
+
+// Everyone's, with no caller. package.stet lets only dispatch.stet call this.
+pub fn tickets_to_move() -> sql.Writable<Tickets, sql.Everyone> { Tickets.rows() }

@@ -48,5 +48,31 @@ pub Migrations is db.Schema {
           primary key (version, position))
         """,
     ),
+
+    // A queue is the tickets whose status is triage, or a team's whose status is waiting. So a
+    // ticket can't be in two places, and `in_one_place` stops it from being in none.
+    db.step(
+      "create_ticket",
+      """
+        create table ticket (
+          id bigserial primary key,
+          channel text not null,
+          sender text not null,
+          subject text not null,
+          body text not null,
+          priority bigint not null,
+          received_at timestamptz not null default now(),
+          status text not null,
+          team_id bigint references team,
+          agent_id bigint references account,
+          constraint in_one_place check (
+            (status = 'triage' and team_id is null and agent_id is null)
+            or (status = 'waiting' and team_id is not null and agent_id is null)
+            or (status in ('open', 'closed') and team_id is not null and agent_id is not null)));
+        create index ticket_by_status on ticket (status, id);
+        create index ticket_by_team on ticket (team_id, status, id);
+        create index ticket_by_agent on ticket (agent_id, status, id)
+        """,
+    ),
   ]
 }

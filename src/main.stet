@@ -13,11 +13,13 @@ import ./accounts
 import ./database
 import ./rules
 import ./teams
+import ./tickets
 
 fn add_routes(edit router: http.Router<Text>) {
   accounts.add_routes(edit router)
   teams.add_routes(edit router)
   rules.add_routes(edit router)
+  tickets.add_routes(edit router)
   router.health("/healthz", () => true)
 }
 

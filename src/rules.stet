@@ -7,7 +7,7 @@ import server/http
 import server/row
 import server/verbs { Verbs }
 import ./access { Lead }
-import ./routing { Condition }
+import ./routing { Condition, Message }
 
 pub fn add_routes(edit router: http.Router<Text>) {
   router.query("GET /rules", show_current)
@@ -21,7 +21,7 @@ type ConditionText = Text where it.char_count() <= 1000
 data Rule is Json, Row { name: Name, condition: ConditionText, team_id: Int }
 
 // A rule's position counts from 1.
-data PlacedRule is Json, Row { position: Int, name: Text, condition: Text, team_id: Int }
+pub data PlacedRule is Json, Row { position: Int, name: Text, condition: Text, team_id: Int }
 
 data Saving is Row { saved_by: Int, saved_at: Moment }
 data RuleList is Json { version: Int, saved_by: Int, saved_at: Moment, rules: List<PlacedRule> }
@@ -34,6 +34,19 @@ fn current_version(edit tx: Tx) -> Int {
 
 fn rules_of(edit tx: Tx, version: Int) -> List<PlacedRule> {
   tx.all<PlacedRule>("select * from {access.rules()} where version = {version} order by position")
+}
+
+// `rule` is the first in that version of the rules that matched, if any did.
+pub data Verdict { version: Int, rule: PlacedRule? }
+
+pub fn judge(edit tx: Tx, message: Message) -> Verdict {
+  version = current_version(edit tx)
+  rules = rules_of(edit tx, version)
+  conditions = rules.map(rule => {
+    Condition.parse(rule.condition) catch _ { panic("a rule is checked before it's saved") }
+  })
+
+  Verdict { version, rule: routing.first_match(conditions, message).map(at => copy rules[at]) }
 }
 
 fn show_current(lead: Lead, edit tx: Tx) -> RuleList {

@@ -48,3 +48,22 @@ pub fn set_rules(rules: [(Str, Int)]) -> Reply {
   version = lead().get("/rules").int_at("version")
   lead().put("/rules", "\{\"version\":{version},\"rules\":[{listed.join(",")}]}")
 }
+
+pub fn mail(subject: Str, priority: Int = 0) -> Text {
+  json.object()
+    .put("channel", "mail")
+    .put("sender", "kim@example.com")
+    .put("subject", subject)
+    .put("priority", priority)
+    .finish()
+}
+
+pub fn submit(subject: Str = "Help", priority: Int = 0) -> Reply {
+  lead().post("/tickets", mail(subject, priority))
+}
+
+// Returns the ids of the tickets that the client is shown, oldest first.
+pub fn ticket_ids(client: TestClient, query: Str = "") -> List<Int> {
+  page = client.get("/tickets?{query}")
+  List.filled_by(page.int_at("items.size"), at => page.int_at("items.{at}.id"))
+}

@@ -1,0 +1,54 @@
+// The routes for tickets.
+import error
+import format { Flat }
+import json { Json }
+import sql { Row }
+import server/db { Page, Tx }
+import server/http { Created, SignedIn }
+import server/owned
+import server/verbs { Verbs }
+import ./access { AgentOrLead }
+import ./dispatch { Location, Status }
+import ./routing { Channel, Message }
+
+pub fn add_routes(edit router: http.Router<Text>) {
+  router.change("POST /tickets", submit)
+  router.read("GET /tickets", list_tickets)
+  router.read("GET /tickets/:id", show_ticket)
+}
+
+fn submit(_: SignedIn<Text>, edit tx: Tx, message: Message) -> Created<Location> {
+  Created(dispatch.receive(edit tx, message))
+}
+
+// All of a ticket but its body, which would make a page too large.
+data Summary is Row {
+  id: Int,
+  status: Status,
+  team_id: Int?,
+  agent_id: Int?,
+  channel: Channel,
+  sender: Text,
+  subject: Text,
+  priority: Int,
+  received_at: Moment,
+}
+
+Summary is Json { writes_null = true }
+
+data Search is http.Query { status: Status? = none, team_id: Int? = none, agent_id: Int? = none }
+
+// The oldest comes first, which is the order that a queue is served in.
+fn list_tickets(user: AgentOrLead, search: Search, paging: owned.Wanted<100>) -> Page<Summary> {
+  var rows = access.visible_tickets(user)
+  if search.status is some(status) { rows = rows.where("status = {status}") }
+  if search.team_id is some(team_id) { rows = rows.where("team_id = {team_id}") }
+  if search.agent_id is some(agent_id) { rows = rows.where("agent_id = {agent_id}") }
+  db.page<Summary>(rows, "id", paging.page())
+}
+
+data Ticket is Json, Row { summary: Flat<Summary>, body: Text }
+
+fn show_ticket(user: AgentOrLead, id: Int) -> Ticket {
+  error.found(db.find<Ticket>(access.visible_tickets(user), id))
+}

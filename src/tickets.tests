@@ -1,0 +1,58 @@
+import keys
+import server/scenarios
+import ./scene { add_account, add_team, lead, mail, set_rules, ticket_ids, with_server }
+
+with scenarios
+with Keys, keys.KeyChecks = scene.server_keys()
+
+test "a ticket goes to the team of the first rule that matches, or to triage" {
+  with_server(() => {
+    (billing, urgent) = (add_team("billing"), add_team("urgent"))
+    _ = set_rules([
+      (`priority >= 3 and subject contains "refund"`, billing),
+      ("priority >= 3", urgent),
+    ])
+
+    expect scene.submit("Refund, please", 3).int_at("team_id") == billing
+    expect scene.submit("It's on fire", 3).int_at("team_id") == urgent
+    expect scene.submit("Refund, please", 2).body
+      == `{"id":3,"status":"triage","team_id":null,"agent_id":null}`
+
+    // New rules apply to new tickets, and leave the others where they are.
+    _ = set_rules([("true", urgent), ("true", billing)])
+    expect scene.submit("Refund, please", 3).int_at("team_id") == urgent
+    expect ticket_ids(lead(), "status=triage") == [3]
+    expect ticket_ids(lead(), "status=waiting&team_id={billing}") == [1]
+    expect ticket_ids(lead(), "team_id={urgent}") == [2, 4]
+  })
+}
+
+test "an intake account hands in tickets, and can't read them" {
+  with_server(() => {
+    form = add_account("form", "intake").client
+    sent = `{"channel":"web","sender":"kim","subject":"Hi","body":"Où est ma commande?"}`
+    expect form.post("/tickets", sent).status() == 201
+    expect form.get("/tickets/1").status() == 403 and form.get("/tickets").status() == 403
+
+    ticket = lead().get("/tickets/1")
+    expect ticket.text_at("channel") == "web" and ticket.text_at("sender") == "kim"
+    expect ticket.text_at("subject") == "Hi" and ticket.text_at("body") == "Où est ma commande?"
+    expect ticket.int_at("priority") == 0
+  })
+}
+
+test "a malformed ticket is refused" {
+  with_server(() => {
+    for sent in [
+      `{"channel":"fax","sender":"kim","subject":"Hi"}`,
+      `{"channel":"web","sender":"","subject":"Hi"}`,
+      `{"channel":"web","sender":"kim","subject":"\u0000"}`,
+      `{"channel":"web","sender":"kim","subject":"Hi","priority":1.5}`,
+      mail("x".repeat(1001)),
+    ] {
+      expect lead().post("/tickets", sent).status() == 400
+    }
+
+    expect ticket_ids(lead()).is_empty()
+  })
+}
