@@ -73,6 +73,26 @@ pub Teams is row_ids.Table {
 
 pub fn teams(_: Lead) -> sql.Writable<Teams, sql.Everyone> { Teams.rows() }
 
+// package.stet lets only locked_team.stet call this.
+pub fn teams_to_lock() -> sql.Writable<Teams, sql.Everyone> { Teams.rows() }
+
+// These two are only written by locked_team.stet, as part of a roster.
+pub type Agents {}
+Agents is tables.Shared { name = "agent" }
+
+pub type Assignments {}
+Assignments is tables.Shared { name = "assignment" }
+
+pub fn assignments(_: Lead) -> sql.Rows<Assignments> { Assignments.rows().read_only() }
+pub fn agents(_: Lead) -> sql.Rows<Agents> { Agents.rows().read_only() }
+
+// A lead sees every agent, and an agent only themselves.
+pub fn visible_agents(user: AgentOrLead) -> sql.Rows<Agents> {
+  everyone = Agents.rows().read_only()
+  if is_lead(user) { return everyone }
+  everyone.where("id = {account_id(user.caller.id)}")
+}
+
 pub type RuleLists {}
 RuleLists is tables.Shared { name = "rule_list" }
 

@@ -1,5 +1,6 @@
 // The tables. `stet test` checks every statement in the program against them.
 import server/db
+import server/db_group
 import server/idempotency_sql
 import server/jobs_sql
 
@@ -72,6 +73,28 @@ pub Migrations is db.Schema {
         create index ticket_by_status on ticket (status, id);
         create index ticket_by_team on ticket (team_id, status, id);
         create index ticket_by_agent on ticket (agent_id, status, id)
+        """,
+    ),
+
+    db_group.create_table,
+    db.step(
+      "create_agent",
+      """
+        alter table team add next_place bigint not null default 0;
+        create table agent (
+          id bigint primary key references account,
+          team_id bigint not null references team,
+          capacity bigint not null,
+          is_online boolean not null,
+          place bigint not null,
+          unique (team_id, id),
+          unique (team_id, place));
+        create table assignment (
+          ticket_id bigint primary key references ticket,
+          team_id bigint not null,
+          agent_id bigint not null,
+          foreign key (team_id, agent_id) references agent (team_id, id));
+        create index assignment_by_agent on assignment (team_id, agent_id)
         """,
     ),
   ]

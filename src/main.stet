@@ -10,6 +10,7 @@ import server/db { Db }
 import server/http
 import ./access { Role }
 import ./accounts
+import ./agents
 import ./database
 import ./rules
 import ./teams
@@ -18,6 +19,7 @@ import ./tickets
 fn add_routes(edit router: http.Router<Text>) {
   accounts.add_routes(edit router)
   teams.add_routes(edit router)
+  agents.add_routes(edit router)
   rules.add_routes(edit router)
   tickets.add_routes(edit router)
   router.health("/healthz", () => true)
@@ -38,9 +40,9 @@ pub fn main() {
   // Check the settings first, since a migration can't be undone.
   http_config.validate(host)
 
-  // Transactions behave as if they ran one at a time, across all copies of the server. So what a
-  // handler has checked is still true when it commits.
-  var opened = db.open_from_settings(db.all_serializable())
+  // Every ticket for a team writes the same rows, so serializable transactions would keep undoing
+  // each other. They wait for the team's lock instead, which locked_team.stet takes.
+  var opened = db.open_from_settings(db.all_read_committed())
   opened.migrate<database.Migrations>()
 
   // Up to four cores serve requests. They share what's created above, and the database's

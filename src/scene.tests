@@ -67,3 +67,29 @@ pub fn ticket_ids(client: TestClient, query: Str = "") -> List<Int> {
   page = client.get("/tickets?{query}")
   List.filled_by(page.int_at("items.size"), at => page.int_at("items.{at}.id"))
 }
+
+pub fn join(team_id: Int, account_id: Int, capacity: Int) -> Reply {
+  body = json.object().put("account_id", account_id).put("capacity", capacity).finish()
+  lead().post("/teams/{team_id}/agents", body)
+}
+
+pub fn add_agent(name: Str, team_id: Int, capacity: Int) -> Account {
+  account = add_account(name, "agent")
+  expect join(team_id, account.id, capacity).status() == 201
+  account
+}
+
+pub fn Account.set_online(self, is_online: Bool) {
+  expect @client.patch("/agents/{@id}", json.object().put("is_online", is_online).finish()).status()
+    == 200
+}
+
+pub fn set_capacity(agent_id: Int, capacity: Int) -> Reply {
+  lead().patch("/agents/{agent_id}", json.object().put("capacity", capacity).finish())
+}
+
+// Returns the team's agents, beginning with the one whose turn it is.
+pub fn line_of(team_id: Int) -> List<Int> {
+  team = lead().get("/teams/{team_id}")
+  List.filled_by(team.int_at("line.size"), at => team.int_at("line.{at}.id"))
+}

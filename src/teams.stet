@@ -2,13 +2,18 @@
 import error
 import json { Json }
 import sql { Row }
-import server/db { Tx }
+import server/db { Page, Tx }
 import server/http { Created }
+import server/owned
 import server/row_ids { Id }
 import server/verbs { Verbs }
 import ./access { Lead, Teams }
 
-pub fn add_routes(edit router: http.Router<Text>) { router.change("POST /teams", add_team) }
+pub fn add_routes(edit router: http.Router<Text>) {
+  router.change("POST /teams", add_team)
+  router.read("GET /teams", list_teams)
+  router.query("GET /teams/:id", show_team)
+}
 
 type Name = Text where 1 <= it.char_count() <= 100
 
@@ -23,4 +28,26 @@ fn add_team(lead: Lead, edit tx: Tx, new: NewTeam) -> Created<Team> {
       """)
       else fail error.conflict("another team has that name", code: "name_taken")
   )
+}
+
+fn list_teams(lead: Lead, paging: owned.Wanted<100>) -> Page<Team> {
+  db.page<Team>(access.teams(lead), "id", paging.page())
+}
+
+data Member is Json, Row { id: Int, name: Text, capacity: Int, is_online: Bool, open_tickets: Int }
+
+// The agent whose turn it is comes first.
+data TeamWithLine is Json { id: Id<Teams>, name: Text, line: List<Member> }
+
+fn show_team(lead: Lead, edit tx: Tx, id: Int) -> TeamWithLine {
+  team = error.found(tx.find<Team>(access.teams(lead), id))
+  line = tx.all<Member>("""
+    select agent.id, account.name, agent.capacity, agent.is_online,
+      (select count(*) from {access.assignments(lead)}
+        where assignment.team_id = agent.team_id and assignment.agent_id = agent.id) as open_tickets
+    from {access.agents(lead)} join {access.accounts(lead)} on account.id = agent.id
+    where agent.team_id = {id} order by agent.place
+    """)
+
+  TeamWithLine { id: team.id, name: team.name, line }
 }
