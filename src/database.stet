@@ -1,6 +1,7 @@
 // The tables. `stet test` checks every statement in the program against them.
 import server/db
 import server/db_group
+import server/db_rules
 import server/idempotency_sql
 import server/jobs_sql
 
@@ -95,6 +96,19 @@ pub Migrations is db.Schema {
           agent_id bigint not null,
           foreign key (team_id, agent_id) references agent (team_id, id));
         create index assignment_by_agent on assignment (team_id, agent_id)
+        """,
+    ),
+
+    // Capacity is counted in assignments, so they have to be exactly the open tickets.
+    db_rules.always(
+      "open_ticket_is_counted",
+      "ticket",
+      """
+        case when status = 'open'
+        then exists (
+          select 1 from assignment where assignment.ticket_id = ticket.id
+            and assignment.team_id = ticket.team_id and assignment.agent_id = ticket.agent_id)
+        else not exists (select 1 from assignment where assignment.ticket_id = ticket.id) end
         """,
     ),
   ]

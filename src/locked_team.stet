@@ -41,29 +41,9 @@ fn keep_rules<T: Owned>(
   edit team: Roster,
   change: pure fn(edit Roster) -> T fails error.Error,
 ) -> T {
-  // Nobody is over their capacity, and each open ticket is with one of the team's agents.
   claim if succeeds and (old team).is_valid() { team.is_valid() }
-
-  // An agent's place changes if they received a ticket, and only then.
-  claim every id: Int {
-    if succeeds
-        and (old team).is_valid()
-        and (old team).agents.get(id) is some(was)
-        and team.agents.get(id) is some(now) {
-      if team.load(id) > (old team).load(id) {
-        now.place >= (old team).line.next_place
-      } else {
-        now.place == was.place
-      }
-    }
-  }
-
-  // An open ticket is never given to a second agent.
-  claim every id: Int {
-    if succeeds and (old team).open.get(id) is some(was) and team.open.get(id) is some(now) {
-      now == was
-    }
-  }
+  claim if succeeds and (old team).is_valid() { roster.keeps_turns(old team, team) }
+  claim if succeeds { roster.keeps_holders(old team, team) }
 
   change(edit team)
 }

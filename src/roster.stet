@@ -29,10 +29,31 @@ pub fn Roster.load(self, agent_id: Int) -> i128 {
   maps.count(@open, held => held.agent_id == agent_id)
 }
 
+// Nobody is over their capacity, and each open ticket is with one of the team's agents.
 pub fn Roster.is_valid(self) -> Bool {
   (every id, agent in @agents {
     @load(id) <= agent.capacity and agent.place < @line.next_place
   }) and (every _, held in @open { @agents.has(held.agent_id) })
+}
+
+// An agent goes to the back of the line if they received a ticket, and otherwise keeps their place.
+pub spec fn keeps_turns(earlier: Roster, later: Roster) -> Bool {
+  every id: Int {
+    if earlier.agents.get(id) is some(was) and later.agents.get(id) is some(now) {
+      if later.load(id) > earlier.load(id) {
+        now.place >= earlier.line.next_place
+      } else {
+        now.place == was.place
+      }
+    }
+  }
+}
+
+// An open ticket is never given to a second agent.
+pub spec fn keeps_holders(earlier: Roster, later: Roster) -> Bool {
+  every id: Int {
+    if earlier.open.get(id) is some(was) and later.open.get(id) is some(now) { now == was }
+  }
 }
 
 fn Roster.can_take(self, id: Int, agent: Agent) -> Bool {
@@ -96,6 +117,32 @@ pub fn Roster.assign(edit self, ticket_id: Int) -> Handout? {
   @agents[agent_id].place = @line.next_place
   @line.next_place += 1
   Handout { ticket_id, agent_id, skipped }
+}
+
+// Assigns the tickets in order, and stops when nobody has room.
+pub fn Roster.assign_all(edit self, tickets: [Int]) -> List<Handout> {
+  claim result.size <= tickets.size
+  claim every at, given in result { given.ticket_id == tickets[at] }
+  claim result.size == tickets.size or not @has_room()
+  claim keeps_turns(old self, self) and keeps_holders(old self, self)
+  claim if (old self).is_valid() { @is_valid() }
+
+  var handouts = List<Handout>()
+  for ticket_id in tickets {
+    invariant if (old self).is_valid() { @is_valid() }
+    invariant keeps_turns(old self, self) and @line.next_place >= (old self).line.next_place
+    invariant every id: Int {
+      @load(id) >= (old self).load(id) and @agents.has(id) == (old @agents).has(id)
+    }
+
+    invariant every id: Int {
+      if (old @open).has(id) { @open.get(id) == (old @open).get(id) }
+    }
+
+    handouts.push(@assign(ticket_id) else break)
+  }
+
+  handouts
 }
 
 pub fn Roster.close(edit self, ticket_id: Int) {

@@ -63,3 +63,9 @@ test "a team has a limit on its agents" {
   var roster = team_of(List.filled(200, Capacity(1)))
   expect roster.join(201, 1, true) fails error.Error { status: 409, .. }
 }
+
+test "a queue is served from its front, for as long as there's room" {
+  var roster = team_of([1, 2])
+  given = roster.assign_all([7, 8, 9, 10]).map(each => (each.ticket_id, each.agent_id))
+  expect given == [(7, 1), (8, 2), (9, 2)]
+}

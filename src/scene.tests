@@ -93,3 +93,12 @@ pub fn line_of(team_id: Int) -> List<Int> {
   team = lead().get("/teams/{team_id}")
   List.filled_by(team.int_at("line.size"), at => team.int_at("line.{at}.id"))
 }
+
+// Returns a new team that gets every ticket.
+pub fn only_team() -> Int {
+  team_id = add_team("support")
+  expect set_rules([("true", team_id)]).status() == 200
+  team_id
+}
+
+pub fn Account.open_tickets(self) -> List<Int> { ticket_ids(@client, "status=open") }
