@@ -5,6 +5,7 @@ import server/db { Tx }
 import server/http { Created }
 import server/verbs { Verbs }
 import ./access { AgentOrLead, Lead, Role }
+import ./dispatch
 import ./locked_team { LockedTeam }
 import ./roster { Capacity, Roster }
 
@@ -41,7 +42,8 @@ fn add_agent(lead: Lead, edit tx: Tx, team_id: Int, new: NewAgent) -> Created<Ag
     fail error.conflict("that account is already in a team", code: "already_in_team")
   }
 
-  (_, saved) = team.update(edit tx, roster => roster.join(id, new.capacity, new.is_online))
+  saved =
+    dispatch.update_roster(edit tx, team, roster => roster.join(id, new.capacity, new.is_online))
   Created(state_of(id, team, saved))
 }
 
@@ -55,7 +57,7 @@ fn change_agent(user: AgentOrLead, edit tx: Tx, id: Int, changes: Changes) -> Ag
   }
 
   team = locked_team.lock(edit tx, team_id)
-  (_, saved) = team.update(edit tx, roster => {
+  saved = dispatch.update_roster(edit tx, team, roster => {
     // They may have left the team while this waited for its lock.
     if not roster.agents.has(id) { fail error.not_found() }
     if changes.capacity is some(capacity) { roster.set_capacity(id, capacity) }

@@ -1,10 +1,14 @@
 // Moves tickets between queues and agents. No other module changes a ticket.
+import error
 import json { Json }
 import sql { Row }
 import server/db { Tx }
+import server/jobs
+import server/jobs_sql
 import server/row
 import ./access
 import ./locked_team { LockedTeam }
+import ./roster { Roster }
 import ./routing { Message }
 import ./rules
 
@@ -57,11 +61,65 @@ fn oldest_waiting(edit tx: Tx, team: LockedTeam, most: Int) -> List<Int> {
 
 fn serve_queue(edit tx: Tx, team: LockedTeam) {
   waiting = oldest_waiting(edit tx, team, batch_size)
-  (handouts, _) = team.update(edit tx, roster => roster.assign_all(waiting))
+  if waiting.is_empty() { return }
+  (handouts, saved) = team.update(edit tx, roster => roster.assign_all(waiting))
   for given in handouts {
     tx.must_change("""
       update {access.tickets_to_move()} set status = 'open', agent_id = {given.agent_id}
       where id = {given.ticket_id} and status = 'waiting'
       """)
   }
+
+  drain_later_if_needed(edit tx, team, saved)
+}
+
+// Other modules change a roster through this, so that none can make room and leave tickets waiting.
+pub fn update_roster(
+  edit tx: Tx,
+  team: LockedTeam,
+  change: pure fn(edit Roster) fails error.Error,
+) -> Roster {
+  (_, saved) = team.update(edit tx, change)
+  drain_later_if_needed(edit tx, team, saved)
+  saved
+}
+
+// Fails with 409 unless one of the team's agents has the ticket open.
+pub fn close(edit tx: Tx, team: LockedTeam, id: Int) -> Location {
+  _ = update_roster(edit tx, team, roster => roster.close(id))
+  tx.must_change("update {access.tickets_to_move()} set status = 'closed' where id = {id}")
+  locate(edit tx, id)
+}
+
+// ## Draining in the background
+// A job's owner is the team's id. It holds nothing else, since it serves the queue as it finds it,
+// and so it's harmless to run twice.
+
+data Drains {}
+Drains is jobs_sql.Queue<Text> { name = "drains" }
+
+fn drain_later_if_needed(edit tx: Tx, team: LockedTeam, saved: Roster) {
+  if not oldest_waiting(edit tx, team, 1).is_empty() and saved.has_room() {
+    Drains {}.add(edit tx, "{team.id}", "")
+  }
+}
+
+pub fn run_drains() {
+  // A team's second job would only hold a connection while it waited for the lock.
+  options = jobs.Options {
+    waits: jobs.doubling(1s, 1m),
+    give_up: :not_ever,
+    max_concurrent: 4,
+    max_concurrent_per_owner: 1,
+  }
+
+  Drains {}.run_calls(:exact, (owner: Text, _: jobs.Job<Text>) => drain(owner), options)
+}
+
+fn drain(owner: Str) {
+  team_id = owner.to_int() else panic("a drain's owner is a team's id")
+  db.transaction(tx => {
+    team = locked_team.lock(edit tx, team_id)
+    serve_queue(edit tx, team)
+  })
 }

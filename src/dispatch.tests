@@ -1,6 +1,6 @@
 import keys
 import tasks
-import server/scenarios
+import server/scenarios { becomes_true, wait }
 import server/test_db
 import ./scene { add_agent, lead, line_of, only_team, submit, ticket_ids, with_server }
 
@@ -62,5 +62,76 @@ test "the database refuses a ticket in no place or in two, whoever writes it" {
         "update {tickets} set status = 'waiting', agent_id = null where id = 1"
       ) fails _
     }
+  })
+}
+
+test "closing a ticket gives its agent the oldest one that waits" {
+  with_server(() => {
+    team = only_team()
+    (ann, bo) = (add_agent("ann", team, 1), add_agent("bo", team, 1))
+    for priority in 0..4 { _ = submit("Help", priority) }
+
+    expect ann.close(2).status() == 404
+    expect bo.close(2).body == `{"id":2,"status":"closed","team_id":1,"agent_id":3}`
+    expect becomes_true(2s, () => bo.open_tickets() == [3])
+    expect bo.close(2).text_at("code") == "not_open"
+    expect lead().post("/tickets/4/close", "").text_at("code") == "not_open"
+
+    expect lead().post("/tickets/1/close", "").status() == 200
+    expect becomes_true(2s, () => ann.open_tickets() == [4])
+  })
+}
+
+test "a new ticket doesn't overtake one that waits for the drain" {
+  with_server(() => {
+    ann = add_agent("ann", only_team(), 1)
+    for _ in 0..2 { _ = submit() }
+    _ = tasks.map_index(2, i => if i == 0 { ann.close(1) } else { submit() })
+    wait(2s)
+    expect ann.open_tickets() == [2]
+  })
+}
+
+test "every way of making room drains the queue, however many batches that takes" {
+  with_server(() => {
+    team = only_team()
+    for _ in 0..50 { _ = submit() }
+
+    ann = add_agent("ann", team, 1)
+    expect becomes_true(2s, () => ann.open_tickets() == [1])
+    _ = scene.set_capacity(ann.id, 2)
+    expect becomes_true(2s, () => ann.open_tickets() == [1, 2])
+
+    ann.set_online(false)
+    _ = scene.set_capacity(ann.id, 49)
+    wait(2s)
+    expect ann.open_tickets() == [1, 2]
+
+    ann.set_online(true)
+    expect becomes_true(5s, () => ticket_ids(lead(), "status=waiting") == [50])
+    wait(2s)
+    expect test_db.rows("select id from st_jobs").is_empty()
+  })
+}
+
+test "whatever fails, a ticket is taken in once, and a close is followed by its drain" {
+  set_time_limit(5m)
+  with_server(() => {
+    ann = add_agent("ann", only_team(), 1)
+    for _ in 0..2 { _ = submit() }
+    closer = ann.client.with_header("idempotency-key", "close")
+    gateway = lead().with_header("idempotency-key", "mail")
+
+    simulate(() => {
+      _ = closer.post("/tickets/1/close", "")
+      wait(1s)
+      _ = gateway.post("/tickets", scene.mail("Help"))
+    })
+
+    // Either call may have been cut off, so the clients send them again.
+    expect closer.post("/tickets/1/close", "").status() == 200
+    expect becomes_true(2m, () => ann.open_tickets() == [2])
+    expect gateway.post("/tickets", scene.mail("Help")).status() == 201
+    expect ticket_ids(lead(), "status=waiting").size == 1 and ticket_ids(lead()).size == 3
   })
 }

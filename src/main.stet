@@ -12,6 +12,7 @@ import ./access { Role }
 import ./accounts
 import ./agents
 import ./database
+import ./dispatch
 import ./rules
 import ./teams
 import ./tickets
@@ -22,6 +23,7 @@ fn add_routes(edit router: http.Router<Text>) {
   agents.add_routes(edit router)
   rules.add_routes(edit router)
   tickets.add_routes(edit router)
+  router.background(dispatch.run_drains)
   router.health("/healthz", () => true)
 }
 

@@ -145,10 +145,10 @@ pub fn Roster.assign_all(edit self, tickets: [Int]) -> List<Handout> {
   handouts
 }
 
+pub fn not_open() -> error.Error { error.conflict("the ticket isn't open", code: "not_open") }
+
 pub fn Roster.close(edit self, ticket_id: Int) {
-  if not @open.has(ticket_id) {
-    fail error.conflict("the ticket isn't open", code: "not_open")
-  }
+  if not @open.has(ticket_id) { fail not_open() }
 
   _ = @open.swap_remove(ticket_id)
 }

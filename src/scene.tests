@@ -102,3 +102,7 @@ pub fn only_team() -> Int {
 }
 
 pub fn Account.open_tickets(self) -> List<Int> { ticket_ids(@client, "status=open") }
+
+pub fn Account.close(self, ticket_id: Int) -> Reply {
+  @client.post("/tickets/{ticket_id}/close", "")
+}

@@ -9,12 +9,15 @@ import server/owned
 import server/verbs { Verbs }
 import ./access { AgentOrLead }
 import ./dispatch { Location, Status }
+import ./locked_team
+import ./roster
 import ./routing { Channel, Message }
 
 pub fn add_routes(edit router: http.Router<Text>) {
   router.change("POST /tickets", submit)
   router.read("GET /tickets", list_tickets)
   router.read("GET /tickets/:id", show_ticket)
+  router.change("POST /tickets/:id/close", close)
 }
 
 fn submit(_: SignedIn<Text>, edit tx: Tx, message: Message) -> Created<Location> {
@@ -51,4 +54,14 @@ data Ticket is Json, Row { summary: Flat<Summary>, body: Text }
 
 fn show_ticket(user: AgentOrLead, id: Int) -> Ticket {
   error.found(db.find<Ticket>(access.visible_tickets(user), id))
+}
+
+fn close(user: AgentOrLead, edit tx: Tx, id: Int) -> Location {
+  visible = access.visible_tickets(user)
+  ticket = error.found(tx.find<Location>(visible, id))
+  team = locked_team.lock(edit tx, ticket.team_id else fail roster.not_open())
+
+  // A ticket never leaves its team, but may have gone to another agent while this waited.
+  _ = error.found(tx.find<Location>(visible, id))
+  dispatch.close(edit tx, team, id)
 }
