@@ -109,6 +109,8 @@ pub fn rules_to_write(_: Lead) -> sql.Writable<Rules, sql.Everyone> { Rules.rows
 pub type Tickets {}
 Tickets is tables.Shared { name = "ticket" }
 
+pub fn tickets(_: Lead) -> sql.Rows<Tickets> { Tickets.rows().read_only() }
+
 // A lead sees every ticket, and an agent only their own.
 pub fn visible_tickets(user: AgentOrLead) -> sql.Rows<Tickets> {
   everyones = Tickets.rows().read_only()

@@ -12,6 +12,7 @@ import ./roster { Capacity, Roster }
 pub fn add_routes(edit router: http.Router<Text>) {
   router.change("POST /teams/:team_id/agents", add_agent)
   router.change("PATCH /agents/:id", change_agent)
+  router.change("DELETE /agents/:id", remove_agent)
 }
 
 data AgentState is Json { id: Int, team_id: Int, capacity: Int, is_online: Bool, open_tickets: Int }
@@ -65,4 +66,10 @@ fn change_agent(user: AgentOrLead, edit tx: Tx, id: Int, changes: Changes) -> Ag
   })
 
   state_of(id, team, saved)
+}
+
+fn remove_agent(lead: Lead, edit tx: Tx, id: Int) {
+  team_id = error.found(tx.one<Int>("select team_id from {access.agents(lead)} where id = {id}"))
+  team = locked_team.lock(edit tx, team_id)
+  dispatch.remove_agent(edit tx, team, id)
 }

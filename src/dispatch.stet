@@ -91,6 +91,28 @@ pub fn close(edit tx: Tx, team: LockedTeam, id: Int) -> Location {
   locate(edit tx, id)
 }
 
+// Fails with 409 unless the ticket is in triage.
+pub fn send_from_triage(edit tx: Tx, team: LockedTeam, id: Int) -> Location {
+  _ = tx.execute_one<Int>("""
+    update {access.tickets_to_move()} set status = 'waiting', team_id = {team.id}
+    where id = {id} and status = 'triage' returning id
+    """)
+    else fail error.conflict("the ticket isn't in triage", code: "not_in_triage")
+
+  serve_queue(edit tx, team)
+  locate(edit tx, id)
+}
+
+// The agent's open tickets go back to the team's queue.
+pub fn remove_agent(edit tx: Tx, team: LockedTeam, agent_id: Int) {
+  tx.execute("""
+    update {access.tickets_to_move()} set status = 'waiting', agent_id = null
+    where agent_id = {agent_id} and status = 'open' and team_id = {team.id}
+    """)
+
+  _ = update_roster(edit tx, team, roster => roster.leave(agent_id))
+}
+
 // ## Draining in the background
 // A job's owner is the team's id. It holds nothing else, since it serves the queue as it finds it,
 // and so it's harmless to run twice.

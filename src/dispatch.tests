@@ -135,3 +135,57 @@ test "whatever fails, a ticket is taken in once, and a close is followed by its 
     expect ticket_ids(lead(), "status=waiting").size == 1 and ticket_ids(lead()).size == 3
   })
 }
+
+test "a lead sends a ticket from triage to one team, even if another sends it at once" {
+  with_server(() => {
+    teams = [scene.add_team("billing"), scene.add_team("sales")]
+    (ann, bo) = (add_agent("ann", teams[0], 1), add_agent("bo", teams[1], 1))
+    _ = submit()
+    expect lead().post("/tickets/1/close", "").text_at("code") == "not_open"
+    expect scene.send_to(99, 1).status() == 404 and scene.send_to(teams[0], 99).status() == 404
+
+    expect tasks.map_index(2, i => scene.send_to(teams[i], 1).status()).sorted() == [200, 409]
+    expect ann.open_tickets() + bo.open_tickets() == [1]
+  })
+}
+
+test "when an agent leaves, their open tickets wait ahead of newer ones" {
+  with_server(() => {
+    team = only_team()
+    ann = add_agent("ann", team, 3)
+    for _ in 0..3 { _ = submit() }
+    _ = ann.close(1)
+    ann.set_online(false)
+    _ = submit()
+
+    expect lead().delete("/agents/{ann.id}").status() == 204
+    expect lead().delete("/agents/{ann.id}").status() == 404
+    expect ticket_ids(lead(), "status=waiting") == [2, 3, 4] and ticket_ids(ann.client) == [1]
+
+    bo = add_agent("bo", team, 2)
+    expect becomes_true(2s, () => bo.open_tickets() == [2, 3])
+    expect ann.close(2).status() == 404
+  })
+}
+
+test "an agent who is being removed closes their ticket first, or not at all" {
+  set_time_limit(2m)
+  with_server(() => {
+    team = only_team()
+    (ann, bo) = (add_agent("ann", team, 1), add_agent("bo", team, 2))
+    _ = submit()
+
+    replies = simulate(only: [], () => tasks.map_index(3, i => match i {
+      0 => lead().delete("/agents/{ann.id}")
+      1 => submit()
+      else => ann.close(1)
+    }))
+
+    wait(2s)
+    if replies[2].status() == 200 {
+      expect ticket_ids(ann.client, "status=closed") == [1] and bo.open_tickets() == [2]
+    } else {
+      expect replies[2].status() == 404 and bo.open_tickets() == [1, 2]
+    }
+  })
+}

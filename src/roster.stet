@@ -163,6 +163,11 @@ pub fn Roster.join(edit self, agent_id: Int, capacity: Capacity, is_online: Bool
   @line.next_place += 1
 }
 
+pub fn Roster.leave(edit self, agent_id: Int) {
+  _ = error.found(@agents.swap_remove(agent_id))
+  @open.retain((_, held) => held.agent_id != agent_id)
+}
+
 pub fn Roster.set_online(edit self, agent_id: Int, is_online: Bool) {
   edit agent = @agents.get(agent_id) else fail error.not_found()
   agent.is_online = is_online

@@ -106,3 +106,7 @@ pub fn Account.open_tickets(self) -> List<Int> { ticket_ids(@client, "status=ope
 pub fn Account.close(self, ticket_id: Int) -> Reply {
   @client.post("/tickets/{ticket_id}/close", "")
 }
+
+pub fn send_to(team_id: Int, ticket_id: Int) -> Reply {
+  lead().post("/tickets/{ticket_id}/send", json.object().put("team_id", team_id).finish())
+}

@@ -7,7 +7,7 @@ import server/db { Page, Tx }
 import server/http { Created, SignedIn }
 import server/owned
 import server/verbs { Verbs }
-import ./access { AgentOrLead }
+import ./access { AgentOrLead, Lead }
 import ./dispatch { Location, Status }
 import ./locked_team
 import ./roster
@@ -18,6 +18,7 @@ pub fn add_routes(edit router: http.Router<Text>) {
   router.read("GET /tickets", list_tickets)
   router.read("GET /tickets/:id", show_ticket)
   router.change("POST /tickets/:id/close", close)
+  router.change("POST /tickets/:id/send", send_to_team)
 }
 
 fn submit(_: SignedIn<Text>, edit tx: Tx, message: Message) -> Created<Location> {
@@ -64,4 +65,12 @@ fn close(user: AgentOrLead, edit tx: Tx, id: Int) -> Location {
   // A ticket never leaves its team, but may have gone to another agent while this waited.
   _ = error.found(tx.find<Location>(visible, id))
   dispatch.close(edit tx, team, id)
+}
+
+data Destination is Json { team_id: Int }
+
+fn send_to_team(lead: Lead, edit tx: Tx, id: Int, to: Destination) -> Location {
+  _ = error.found(tx.find<Location>(access.tickets(lead), id))
+  team = locked_team.lock(edit tx, to.team_id)
+  dispatch.send_from_triage(edit tx, team, id)
 }
