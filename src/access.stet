@@ -120,3 +120,11 @@ pub fn visible_tickets(user: AgentOrLead) -> sql.Rows<Tickets> {
 
 // Everyone's, with no caller. package.stet lets only dispatch.stet call this.
 pub fn tickets_to_move() -> sql.Writable<Tickets, sql.Everyone> { Tickets.rows() }
+
+pub type Events {}
+Events is tables.Shared { name = "ticket_event" }
+
+pub fn events(_: Lead) -> sql.Rows<Events> { Events.rows().read_only() }
+
+// package.stet lets only history.stet call this.
+pub fn events_to_record() -> sql.Writable<Events, sql.Everyone> { Events.rows() }

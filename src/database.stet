@@ -111,5 +111,16 @@ pub Migrations is db.Schema {
         else not exists (select 1 from assignment where assignment.ticket_id = ticket.id) end
         """,
     ),
+    db.step(
+      "create_ticket_event",
+      """
+        create table ticket_event (
+          id bigserial primary key,
+          ticket_id bigint not null references ticket,
+          at timestamptz not null default now(),
+          event jsonb not null);
+        create index event_by_ticket on ticket_event (ticket_id, id)
+        """,
+    ),
   ]
 }

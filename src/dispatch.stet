@@ -7,6 +7,7 @@ import server/jobs
 import server/jobs_sql
 import server/row
 import ./access
+import ./history
 import ./locked_team { LockedTeam }
 import ./roster { Roster }
 import ./routing { Message }
@@ -24,14 +25,33 @@ pub fn receive(edit tx: Tx, message: Message) -> Location {
   verdict = rules.judge(edit tx, message)
   rule = verdict.rule else {
     id = add_ticket(edit tx, message, none)
+    history.record(edit tx, id, :matched_no_rule(history.Unmatched {
+      rules_version: verdict.version,
+    }))
+
     return locate(edit tx, id)
   }
 
-  // It joins the queue even if someone has room, so that it can't overtake an older ticket.
   team = locked_team.lock(edit tx, rule.team_id)
   id = add_ticket(edit tx, message, team.id)
-  serve_queue(edit tx, team)
-  locate(edit tx, id)
+  history.record(edit tx, id, :matched_rule(history.Matched {
+    rules_version: verdict.version,
+    rule,
+  }))
+
+  offer_newcomer(edit tx, team, id)
+}
+
+// A ticket joins the team's queue even if someone has room, so that it can't overtake an older one.
+// This then serves the queue, and says why if that didn't reach the ticket.
+fn offer_newcomer(edit tx: Tx, team: LockedTeam, id: Int) -> Location {
+  saved = serve_queue(edit tx, team)
+  location = locate(edit tx, id)
+  if location.status == :waiting {
+    history.record(edit tx, id, :queued(history.Queued { because: saved.holdup() }))
+  }
+
+  location
 }
 
 fn locate(edit tx: Tx, id: Int) -> Location {
@@ -59,18 +79,21 @@ fn oldest_waiting(edit tx: Tx, team: LockedTeam, most: Int) -> List<Int> {
     """)
 }
 
-fn serve_queue(edit tx: Tx, team: LockedTeam) {
+fn serve_queue(edit tx: Tx, team: LockedTeam) -> Roster {
   waiting = oldest_waiting(edit tx, team, batch_size)
-  if waiting.is_empty() { return }
   (handouts, saved) = team.update(edit tx, roster => roster.assign_all(waiting))
   for given in handouts {
     tx.must_change("""
       update {access.tickets_to_move()} set status = 'open', agent_id = {given.agent_id}
       where id = {given.ticket_id} and status = 'waiting'
       """)
+
+    assigned = history.Assigned { agent_id: given.agent_id, skipped: given.skipped }
+    history.record(edit tx, given.ticket_id, :assigned(assigned))
   }
 
   drain_later_if_needed(edit tx, team, saved)
+  saved
 }
 
 // Other modules change a roster through this, so that none can make room and leave tickets waiting.
@@ -85,30 +108,35 @@ pub fn update_roster(
 }
 
 // Fails with 409 unless one of the team's agents has the ticket open.
-pub fn close(edit tx: Tx, team: LockedTeam, id: Int) -> Location {
+pub fn close(edit tx: Tx, team: LockedTeam, id: Int, by_account: Int) -> Location {
   _ = update_roster(edit tx, team, roster => roster.close(id))
   tx.must_change("update {access.tickets_to_move()} set status = 'closed' where id = {id}")
+  history.record(edit tx, id, :closed(history.Closed { by_account }))
   locate(edit tx, id)
 }
 
 // Fails with 409 unless the ticket is in triage.
-pub fn send_from_triage(edit tx: Tx, team: LockedTeam, id: Int) -> Location {
+pub fn send_from_triage(edit tx: Tx, team: LockedTeam, id: Int, by_account: Int) -> Location {
   _ = tx.execute_one<Int>("""
     update {access.tickets_to_move()} set status = 'waiting', team_id = {team.id}
     where id = {id} and status = 'triage' returning id
     """)
     else fail error.conflict("the ticket isn't in triage", code: "not_in_triage")
 
-  serve_queue(edit tx, team)
-  locate(edit tx, id)
+  history.record(edit tx, id, :sent_from_triage(history.Sent { team_id: team.id, by_account }))
+  offer_newcomer(edit tx, team, id)
 }
 
 // The agent's open tickets go back to the team's queue.
-pub fn remove_agent(edit tx: Tx, team: LockedTeam, agent_id: Int) {
-  tx.execute("""
+pub fn remove_agent(edit tx: Tx, team: LockedTeam, agent_id: Int, by_account: Int) {
+  returned = tx.execute_all<Int>("""
     update {access.tickets_to_move()} set status = 'waiting', agent_id = null
-    where agent_id = {agent_id} and status = 'open' and team_id = {team.id}
+    where agent_id = {agent_id} and status = 'open' and team_id = {team.id} returning id
     """)
+
+  for id in returned {
+    history.record(edit tx, id, :agent_removed(history.Removed { agent_id, by_account }))
+  }
 
   _ = update_roster(edit tx, team, roster => roster.leave(agent_id))
 }
@@ -142,6 +170,6 @@ fn drain(owner: Str) {
   team_id = owner.to_int() else panic("a drain's owner is a team's id")
   db.transaction(tx => {
     team = locked_team.lock(edit tx, team_id)
-    serve_queue(edit tx, team)
+    _ = serve_queue(edit tx, team)
   })
 }

@@ -83,6 +83,15 @@ pub fn Roster.next_agent(self) -> Int? {
   line.first_where(entry => @can_take(entry.key, entry.value))?.key
 }
 
+pub type Holdup = older_tickets_first | no_agents | all_offline | all_online_are_full
+
+// Why a ticket that's left in the team's queue is still there.
+pub fn Roster.holdup(self) -> Holdup {
+  if @has_room() { return :older_tickets_first }
+  if @agents.is_empty() { return :no_agents }
+  if @agents.any((_, agent) => agent.is_online) { :all_online_are_full } else { :all_offline }
+}
+
 pub type Obstacle = offline | at_capacity
 pub data Skip is Json { agent_id: Int, because: Obstacle }
 

@@ -69,3 +69,13 @@ test "a queue is served from its front, for as long as there's room" {
   given = roster.assign_all([7, 8, 9, 10]).map(each => (each.ticket_id, each.agent_id))
   expect given == [(7, 1), (8, 2), (9, 2)]
 }
+
+test "a team says why a ticket has to wait" {
+  var roster = team_of([1, 1])
+  expect roster.holdup() == :older_tickets_first and team_of([]).holdup() == :no_agents
+  roster.set_online(1, false)
+  _ = roster.deal([1])
+  expect roster.holdup() == :all_online_are_full
+  roster.set_online(2, false)
+  expect roster.holdup() == :all_offline
+}

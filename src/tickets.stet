@@ -9,6 +9,7 @@ import server/owned
 import server/verbs { Verbs }
 import ./access { AgentOrLead, Lead }
 import ./dispatch { Location, Status }
+import ./history
 import ./locked_team
 import ./roster
 import ./routing { Channel, Message }
@@ -17,6 +18,7 @@ pub fn add_routes(edit router: http.Router<Text>) {
   router.change("POST /tickets", submit)
   router.read("GET /tickets", list_tickets)
   router.read("GET /tickets/:id", show_ticket)
+  router.query("GET /tickets/:id/history", show_history)
   router.change("POST /tickets/:id/close", close)
   router.change("POST /tickets/:id/send", send_to_team)
 }
@@ -57,6 +59,13 @@ fn show_ticket(user: AgentOrLead, id: Int) -> Ticket {
   error.found(db.find<Ticket>(access.visible_tickets(user), id))
 }
 
+data History is Json { events: List<history.Entry> }
+
+fn show_history(lead: Lead, edit tx: Tx, id: Int) -> History {
+  _ = error.found(tx.find<Location>(access.tickets(lead), id))
+  History { events: history.of_ticket(lead, edit tx, id) }
+}
+
 fn close(user: AgentOrLead, edit tx: Tx, id: Int) -> Location {
   visible = access.visible_tickets(user)
   ticket = error.found(tx.find<Location>(visible, id))
@@ -64,7 +73,7 @@ fn close(user: AgentOrLead, edit tx: Tx, id: Int) -> Location {
 
   // A ticket never leaves its team, but may have gone to another agent while this waited.
   _ = error.found(tx.find<Location>(visible, id))
-  dispatch.close(edit tx, team, id)
+  dispatch.close(edit tx, team, id, access.account_id(user.caller.id))
 }
 
 data Destination is Json { team_id: Int }
@@ -72,5 +81,5 @@ data Destination is Json { team_id: Int }
 fn send_to_team(lead: Lead, edit tx: Tx, id: Int, to: Destination) -> Location {
   _ = error.found(tx.find<Location>(access.tickets(lead), id))
   team = locked_team.lock(edit tx, to.team_id)
-  dispatch.send_from_triage(edit tx, team, id)
+  dispatch.send_from_triage(edit tx, team, id, access.account_id(lead.id))
 }

@@ -1,0 +1,48 @@
+// Why each ticket went where it did. An event is saved in the same transaction as its move.
+import format { Flat }
+import json { Json }
+import sql { Row }
+import server/db { Tx }
+import ./access { Lead }
+import ./roster { Holdup, Skip }
+import ./rules { PlacedRule }
+
+pub type Event =
+  | matched_rule(Matched)
+  | matched_no_rule(Unmatched)
+  | sent_from_triage(Sent)
+  | queued(Queued)
+  | assigned(Assigned)
+  | agent_removed(Removed)
+  | closed(Closed)
+
+pub Event is Json {
+  tag = :member("event")
+  is_saved = true
+}
+
+// The rules before this one, in that version, didn't match.
+pub data Matched { rules_version: Int, rule: PlacedRule }
+pub data Unmatched { rules_version: Int }
+
+// `by_account` is whoever made the request.
+pub data Sent { team_id: Int, by_account: Int }
+pub data Queued { because: Holdup }
+pub data Assigned { agent_id: Int, skipped: List<Skip> }
+pub data Removed { agent_id: Int, by_account: Int }
+pub data Closed { by_account: Int }
+
+pub fn record(edit tx: Tx, ticket_id: Int, take event: Event) {
+  tx.execute("""
+    insert into {access.events_to_record()} (ticket_id, event) values ({ticket_id}, {json.AsText(event)})
+    """)
+}
+
+data Stored is Row { at: Moment, event: json.AsText<Event> }
+pub data Entry is Json { at: Moment, event: Flat<Event> }
+
+// A ticket's events are saved under a lock, so their ids are in the order that they happened.
+pub fn of_ticket(lead: Lead, edit tx: Tx, ticket_id: Int) -> List<Entry> {
+  tx.all<Stored>("select * from {access.events(lead)} where ticket_id = {ticket_id} order by id")
+    .map(stored => Entry { at: stored.at, event: Flat(stored.event.value) })
+}
