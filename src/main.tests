@@ -1,4 +1,5 @@
-import server/scenarios { anonymous }
+import server/access_test { Customer }
+import server/scenarios { TestClient, anonymous }
 import ./scene { add_account, lead, with_server }
 
 with scenarios
@@ -12,4 +13,64 @@ test "only leads hand out tokens, and a new token ends the last one" {
     expect lead().post("/accounts/{ann.id}/token", "").status() == 201
     expect ann.client.post("/accounts/{ann.id}/token", "").status() == 401
   })
+}
+
+test "each role is refused the routes above it" {
+  with_server(() => {
+    team = scene.only_team()
+    (ann, form) = (scene.add_agent("ann", team, 1), add_account("form", "intake").client)
+    _ = scene.submit()
+
+    for route in [
+      "POST /accounts",
+      "POST /accounts/2/token",
+      "POST /teams",
+      "GET /teams",
+      "GET /teams/1",
+      "POST /teams/1/agents",
+      "DELETE /agents/2",
+      "GET /rules",
+      "GET /rules/1",
+      "PUT /rules",
+      "GET /tickets/1/history",
+      "POST /tickets/1/send",
+    ] {
+      expect status_of(ann.client, route) == 403 and status_of(form, route) == 403
+    }
+
+    for route in ["GET /tickets", "GET /tickets/1", "POST /tickets/1/close", "PATCH /agents/2"] {
+      expect status_of(form, route) == 403
+    }
+
+    expect status_of(anonymous(), "POST /tickets") == 401
+  })
+}
+
+fn status_of(client: TestClient, route: Str) -> Int {
+  (method, path) = route.cut(' ')
+  client.call(method, path else "", "").status()
+}
+
+// Each agent is in a team of their own, and holds tickets that have their name in them.
+fn set_up_agent(name: Str) -> Customer {
+  team = scene.add_team(name)
+  agent = scene.add_agent(name, team, 5)
+  _ = scene.set_rules([("subject contains \"{name}\"", team)])
+  for _ in 0..3 { _ = scene.submit("For {name}") }
+  _ = agent.client.get("/tickets?after={agent.client.get("/tickets?limit=1").text_at("next")}")
+  agent.set_online(true)
+  Customer {
+    people: [agent.client],
+    staff: [lead()],
+    staff_only: [
+      "/accounts/*", "/teams/*", "/rules/*", "DELETE /agents/:id", "/tickets/:id/history",
+      "/tickets/:id/send",
+    ],
+  }
+}
+
+// This finds each route by itself, including any that's added later.
+test "no route lets an agent see or change another's tickets" {
+  set_time_limit(5m)
+  access_test.run(with_server, set_up_agent)
 }
