@@ -50,7 +50,8 @@ fn check_parts(filter: Filter, sample: filters.Record) {
     :all_of(parts) | :any_of(parts) | :none_of(parts) => {
       for part in parts { check_parts(part, sample) }
     }
-    :compare(left, _, right) => {
+    :compare(left, comparison, right) => {
+      if comparison == :like { check_like(left, right) }
       check_field(left, sample)
       check_field(right, sample)
       check_types(filter, sample)
@@ -61,6 +62,18 @@ fn check_parts(filter: Filter, sample: filters.Record) {
     }
     :is_null(operand) => check_field(operand, sample)
     :exists(_, _) => fail unknown_field()
+  }
+}
+
+// A `like` can cost its text's length times its pattern's. With a body on either side, a sender
+// could make one ticket take minutes.
+fn check_like(text: filters.Operand, pattern: filters.Operand) {
+  if pattern is :field(_) {
+    fail error.bad_request("the pattern of a like goes in quotes")
+  }
+
+  if text is :field(name) and name.text == "body" {
+    fail error.bad_request("search the body with contains or starts_with, and not with like")
   }
 }
 

@@ -46,6 +46,9 @@ test "a mistake is refused, even in a part that most tickets wouldn't reach" {
     "priority contains 3",
     `priority in (0, "high")`,
     "subject",
+    `body like "%refund%"`,
+    `body not like "%refund%"`,
+    "subject like body",
     "colour = null",
     `customer.plan = "gold"`,
     "^priority = 1",

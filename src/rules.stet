@@ -12,7 +12,10 @@ import ./routing { Condition, Message }
 pub fn add_routes(edit router: http.Router<Text>) {
   router.query("GET /rules", show_current)
   router.query("GET /rules/:version", show_version)
-  router.change("PUT /rules", replace_rules)
+  router.with(
+    http.Options { max_body: 3 << 20 },
+    group => group.change("PUT /rules", replace_rules),
+  )
 }
 
 type Name = Text where 1 <= it.char_count() <= 100

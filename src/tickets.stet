@@ -15,7 +15,11 @@ import ./roster
 import ./routing { Channel, Message }
 
 pub fn add_routes(edit router: http.Router<Text>) {
-  router.change("POST /tickets", submit)
+  // There's room for the largest ticket with every character escaped, and for the slowest rules.
+  router.with(http.Options { max_body: 1 << 20, cpu: 10s }, group => {
+    group.change("POST /tickets", submit)
+  })
+
   router.read("GET /tickets", list_tickets)
   router.read("GET /tickets/:id", show_ticket)
   router.query("GET /tickets/:id/history", show_history)

@@ -1,0 +1,162 @@
+#!/usr/bin/env python3
+"""Runs two copies of the built server on one database, with races and the largest inputs."""
+import concurrent.futures
+import http.client
+import json
+import os
+import secrets
+import subprocess
+import time
+
+TOKEN = secrets.token_hex(16)
+PORTS = [int(os.environ["PORT"]), int(os.environ["PORT"]) + 1]
+
+
+def call(method, path, body=None, server=0):
+    connection = http.client.HTTPConnection("127.0.0.1", PORTS[server % 2], timeout=60)
+    headers = {"authorization": f"Bearer {TOKEN}", "content-type": "application/json"}
+    connection.request(method, path, None if body is None else json.dumps(body), headers)
+    reply = connection.getresponse()
+    text = reply.read()
+    connection.close()
+    assert reply.status in (200, 201, 204), (method, path, reply.status, text)
+    return json.loads(text) if text.startswith(b"{") else None
+
+
+def eventually(is_done, seconds=60):
+    deadline = time.monotonic() + seconds
+    while not is_done():
+        assert time.monotonic() < deadline, "it didn't happen in time"
+        time.sleep(0.05)
+
+
+def is_up(server):
+    try:
+        call("GET", "/healthz", server=server)
+        return True
+    except ConnectionError:
+        return False
+
+
+def at_once(work, items):
+    with concurrent.futures.ThreadPoolExecutor(16) as pool:
+        return list(pool.map(work, items))
+
+
+def add_team(name, capacities):
+    team = call("POST", "/teams", {"name": name})["id"]
+    agents = [call("POST", "/accounts", {"name": name, "role": "agent"})["id"] for _ in capacities]
+    for agent, capacity in zip(agents, capacities):
+        call("POST", f"/teams/{team}/agents", {"account_id": agent, "capacity": capacity})
+    return team, agents
+
+
+def set_rules(conditions, team):
+    rules = [{"name": "a rule", "condition": each, "team_id": team} for each in conditions]
+    call("PUT", "/rules", {"version": call("GET", "/rules")["version"], "rules": rules})
+
+
+def submit(server=0, subject="Help", body=""):
+    ticket = {"channel": "mail", "sender": "kim@example.com", "subject": subject, "body": body}
+    return call("POST", "/tickets", ticket, server)
+
+
+def tickets(team, status):
+    found, after = [], ""
+    while after is not None:
+        page = call("GET", f"/tickets?team_id={team}&status={status}&after={after}")
+        found += page["items"]
+        after = page.get("next")
+    return found
+
+
+def racing_callers_keep_turns_and_capacities():
+    team, agents = add_team("racing", [10] * 5)
+    set_rules(["true"], team)
+    ids = sorted(ticket["id"] for ticket in at_once(submit, range(200)))
+    assert [(each["id"], each["agent_id"]) for each in tickets(team, "open")] == list(
+        zip(ids, agents * 10)
+    )
+
+    # Closes race with arrivals and with both servers' drains.
+    for start in range(0, 150, 50):
+        def close_and_submit(id):
+            call("POST", f"/tickets/{id}/close", server=id)
+            assert all(each["open_tickets"] <= 10 for each in call("GET", f"/teams/{team}")["line"])
+            return submit(id + 1)["id"]
+
+        ids += sorted(at_once(close_and_submit, ids[start:start + 50]))
+        eventually(lambda: [each["id"] for each in tickets(team, "open")] == ids[start + 50:][:50])
+
+    assert [each["id"] for each in tickets(team, "waiting")] == ids[200:]
+
+
+def the_largest_rules_judge_the_largest_ticket():
+    team, _ = add_team("wordy", [1])
+    tray = "\N{INBOX TRAY}"
+    for slow in [
+        " or ".join(['body contains "aaaabaaaa"'] * 34),
+        " or ".join(['subject like "%_____b%"'] * 37),
+        f'subject like "%{tray * 500}b%"',
+        f'subject = "{tray * 988}"',
+    ]:
+        set_rules([slow] * 199 + ["true"], team)
+        path = f"/tickets/{submit(subject=tray * 1000, body='a' * 100_000)['id']}"
+        assert len(call("GET", path)["body"]) == 100_000
+        assert call("GET", f"{path}/history")["events"][0]["rule"]["position"] == 200
+
+
+def the_largest_team_fills_up_and_drains():
+    team, agents = add_team("huge", [100] * 200)
+    set_rules(["true"], team)
+
+    # Leave room for one ticket. Sending the rest one by one would take many minutes.
+    subprocess.run(["psql", "-q", os.environ["DATABASE_URL"], "-c", f"""
+        with added as (
+          insert into ticket (channel, sender, subject, body, priority, status, team_id, agent_id)
+          select 'mail', 'kim', '', '', 0, 'open', team_id, id from agent, generate_series(1, 100) n
+          where team_id = {team} and (id, n) <> ({agents[-1]}, 100) returning *)
+        insert into assignment select id, team_id, agent_id from added"""], check=True)
+
+    last = submit()
+    assert last["agent_id"] == agents[-1]
+    assert len(call("GET", f"/tickets/{last['id']}/history")["events"][1]["skipped"]) == 199
+
+    queued = submit()
+    assert queued["status"] == "waiting"
+    call("POST", f"/tickets/{last['id']}/close")
+    eventually(lambda: call("GET", f"/tickets/{queued['id']}")["agent_id"] == agents[-1])
+
+    call("DELETE", f"/agents/{agents[0]}")
+    assert len(tickets(team, "waiting")) == 100
+    call("POST", f"/teams/{team}/agents", {"account_id": agents[0], "capacity": 100})
+    eventually(lambda: not tickets(team, "waiting"))
+
+
+def main():
+    servers = [
+        subprocess.Popen(
+            [os.environ["PROGRAM"]],
+            env={**os.environ, "PORT": str(port), "ADMIN_TOKEN": TOKEN},
+            stderr=open(f"server-{port}.log", "w"),
+        )
+        for port in PORTS
+    ]
+    try:
+        eventually(lambda: is_up(0) and is_up(1))
+        for check in [
+            racing_callers_keep_turns_and_capacities,
+            the_largest_rules_judge_the_largest_ticket,
+            the_largest_team_fills_up_and_drains,
+        ]:
+            began = time.monotonic()
+            check()
+            print(f"{check.__name__}: {time.monotonic() - began:.1f} s", flush=True)
+    finally:
+        for server in servers:
+            server.terminate()
+            server.wait()
+
+
+if __name__ == "__main__":
+    main()
