@@ -44,6 +44,7 @@ fn keep_rules<T: Owned>(
   claim if succeeds and (old team).is_valid() { team.is_valid() }
   claim if succeeds and (old team).is_valid() { roster.keeps_turns(old team, team) }
   claim if succeeds { roster.keeps_holders(old team, team) }
+  claim if succeeds { roster.spares_offline(old team, team) }
 
   change(edit team)
 }

@@ -56,6 +56,15 @@ pub spec fn keeps_holders(earlier: Roster, later: Roster) -> Bool {
   }
 }
 
+// Someone who is away comes back to no more tickets than they left.
+pub spec fn spares_offline(earlier: Roster, later: Roster) -> Bool {
+  every id: Int {
+    if later.agents.get(id) is some(now) and not now.is_online {
+      later.load(id) <= earlier.load(id)
+    }
+  }
+}
+
 fn Roster.can_take(self, id: Int, agent: Agent) -> Bool {
   agent.is_online and @load(id) < agent.capacity
 }
@@ -134,11 +143,13 @@ pub fn Roster.assign_all(edit self, tickets: [Int]) -> List<Handout> {
   claim every at, given in result { given.ticket_id == tickets[at] }
   claim result.size == tickets.size or not @has_room()
   claim keeps_turns(old self, self) and keeps_holders(old self, self)
+  claim spares_offline(old self, self)
   claim if (old self).is_valid() { @is_valid() }
 
   var handouts = List<Handout>()
   for ticket_id in tickets {
     invariant if (old self).is_valid() { @is_valid() }
+    invariant spares_offline(old self, self)
     invariant keeps_turns(old self, self) and @line.next_place >= (old self).line.next_place
     invariant every id: Int {
       @load(id) >= (old self).load(id) and @agents.has(id) == (old @agents).has(id)
