@@ -15,3 +15,16 @@
 5. A ticket doesn't stay waiting while someone in its team could take it, and a newer ticket doesn't overtake it.
 6. A lead can see why each ticket went where it did.
 7. An agent sees and closes only their own tickets, and only leads change teams and rules.
+
+## Other rules that a user would notice
+- An account is in at most one team. A lead's account can join one, and an intake account can't.
+- An agent who joins, or rejoins, starts at the back of the line, and is online unless the lead says otherwise.
+- A ticket that comes from triage, or from an agent who was removed, waits ahead of newer tickets.
+- A ticket never leaves its team, a closed one can't be reopened, and closing it again gets 409.
+- An agent who goes offline keeps their open tickets. One who is removed from a team keeps their token, and can still read the tickets that they closed.
+- Teams, accounts and tickets are never deleted, and two teams can't have the same name.
+- A priority is any whole number, and is 0 if it's left out.
+- A rule is refused when it's saved if it names an unknown field or team, or compares text with a number. So is a `like` on the body, or one whose pattern is a field, since a sender could make those very slow.
+- A team has up to 200 agents, each with a capacity from 0 to 100. A team with all 20,000 tickets open takes about 0.15 s for each change, one at a time.
+- There can be 200 rules, each with a condition of up to 1,000 characters. A name has up to 100 characters.
+- A ticket's sender has 1 to 320 bytes, its subject up to 1,000 characters and its body up to 100,000 bytes. A larger one, or one with a NUL, is refused.
