@@ -1,17 +1,9 @@
 import keys
 import server/scenarios { becomes_true }
-import ./scene { add_agent, add_team, lead, set_rules, submit, with_server }
+import ./scene { add_agent, add_team, events_of, lead, set_rules, submit, with_server }
 
 with scenarios
 with Keys, keys.KeyChecks = scene.server_keys()
-
-// Returns the ticket's events as JSON, without their times.
-fn events_of(ticket_id: Int) -> List<Text> {
-  reply = lead().get("/tickets/{ticket_id}/history")
-  List.filled_by(reply.int_at("events.size"), at => {
-    reply.json_at("events.{at}").replace("\"at\":{reply.json_at("events.{at}.at")},", "")
-  })
-}
 
 test "a lead sees the rule that matched as it was then, and who was skipped" {
   with_server(() => {
@@ -51,6 +43,59 @@ test "every move of a ticket is in its history" {
       `{"event":"agent_removed","agent_id":2,"by_account":1}`,
       `{"event":"assigned","agent_id":3,"skipped":[]}`,
       `{"event":"closed","by_account":3}`,
+    ]
+  })
+}
+
+test "a ticket that has to wait says why" {
+  with_server(() => {
+    team = scene.only_team()
+    _ = submit()
+    ann = add_agent("ann", team, 0)
+    _ = submit()
+    ann.set_online(false)
+    _ = submit()
+
+    expect events_of(1)[1..] == [`{"event":"queued","because":"no_agents"}`]
+    expect events_of(2)[1..] == [`{"event":"queued","because":"all_online_are_full"}`]
+    expect events_of(3)[1..] == [`{"event":"queued","because":"all_offline"}`]
+  })
+}
+
+test "a ticket behind a long queue waits for the older ones, and says so" {
+  with_server(() => {
+    ann = add_agent("ann", scene.only_team(), 0)
+    for _ in 0..30 { _ = submit() }
+
+    // A request would start a drain, which might finish before the next ticket came.
+    scene.run_sql("update agent set capacity = 100")
+    expect submit().text_at("status") == "waiting"
+    expect becomes_true(2s, () => ann.open_tickets().size == 31)
+    expect events_of(31)[1..] == [
+      `{"event":"queued","because":"older_tickets_first"}`,
+      `{"event":"assigned","agent_id":2,"skipped":[]}`,
+    ]
+  })
+}
+
+test "a history has the version of the rules that didn't match, and the lead who acted" {
+  with_server(() => {
+    team = add_team("billing")
+    (ann, _) = (add_agent("ann", team, 1), add_agent("bo", team, 1))
+    lee = scene.add_account("lee", "lead")
+    for _ in 0..2 { _ = set_rules([("priority > 5", team)]) }
+    _ = submit()
+    _ = lee.client.post("/tickets/1/send", `{"team_id":1}`)
+    _ = lee.client.delete("/agents/{ann.id}")
+    expect becomes_true(2s, () => lee.close(1).status() == 200)
+
+    expect events_of(1) == [
+      `{"event":"matched_no_rule","rules_version":2}`,
+      `{"event":"sent_from_triage","team_id":1,"by_account":4}`,
+      `{"event":"assigned","agent_id":2,"skipped":[]}`,
+      `{"event":"agent_removed","agent_id":2,"by_account":4}`,
+      `{"event":"assigned","agent_id":3,"skipped":[]}`,
+      `{"event":"closed","by_account":4}`,
     ]
   })
 }

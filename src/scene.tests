@@ -2,6 +2,7 @@
 // and clock.
 import json
 import keys { FakeKeys }
+import sql
 import server/db { Schema }
 import server/scenarios { Reply, TestClient, as_user }
 import server/test_db
@@ -109,4 +110,17 @@ pub fn Account.close(self, ticket_id: Int) -> Reply {
 
 pub fn send_to(team_id: Int, ticket_id: Int) -> Reply {
   lead().post("/tickets/{ticket_id}/send", json.object().put("team_id", team_id).finish())
+}
+
+// Returns the ticket's events as JSON, without their times.
+pub fn events_of(ticket_id: Int) -> List<Text> {
+  reply = lead().get("/tickets/{ticket_id}/history")
+  List.filled_by(reply.int_at("events.size"), at => {
+    reply.json_at("events.{at}").replace("\"at\":{reply.json_at("events.{at}.at")},", "")
+  })
+}
+
+// Writes to the database behind the server's back.
+pub fn run_sql(statement: sql.Statement) {
+  with db.Pool = db.new_pool(), db.Db = test_db.of_scene() { _ = db.execute(statement) }
 }
