@@ -85,7 +85,7 @@ test "a history has the version of the rules that didn't match, and the lead who
     lee = scene.add_account("lee", "lead")
     for _ in 0..2 { _ = set_rules([("priority > 5", team)]) }
     _ = submit()
-    _ = lee.client.post("/tickets/1/send", `{"team_id":1}`)
+    _ = scene.send_to(team, 1, lee.client)
     _ = lee.client.delete("/agents/{ann.id}")
     expect becomes_true(2s, () => lee.close(1).status() == 200)
 

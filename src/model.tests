@@ -1,22 +1,49 @@
 // Takes random steps on the real server and on a plain model that's written from the spec, and
-// compares them after each one. The model calls nothing of the program's.
+// compares them after each one. Histories only grow, so they're compared at the end. The model
+// calls nothing of the program's.
+import json { Json }
 import keys
 import random
 import server/scenarios { wait }
 import server/test_db
-import ./scene { lead, with_server }
+import ./scene { Account, lead, with_server }
 
 with scenarios
 with Keys, keys.KeyChecks = scene.server_keys()
 
 data Agent { id: Int, team: Int, capacity: Int, is_online: Bool = true }
 
-// A team or an agent of 0 means none.
-data Ticket { team: Int, agent: Int = 0, is_closed: Bool = false }
+// A team or an agent of 0 means none. `history` has each event's JSON, without its time.
+data Ticket { team: Int = 0, agent: Int = 0, is_closed: Bool = false, history: List<Text> = [] }
+
+fn event(name: Str) -> json.Writer { json.object().put("event", name) }
+
+fn Ticket.record(edit self, take happened: json.Writer) { @history.push(happened.finish()) }
+
+// What a rule's text means is in `matches`.
+type Rule = urgent_refunds | any_priority
+
+table Rule.condition(self) -> Str {
+  :urgent_refunds => `priority >= 3 and subject contains "refund"`
+  :any_priority   => "priority >= 1"
+}
+
+fn Rule.team(self) -> Int { Int(self) + 1 }
+
+fn Rule.matches(self, is_refund: Bool, priority: Int) -> Bool {
+  if self == :urgent_refunds { priority >= 3 and is_refund } else { priority >= 1 }
+}
 
 // The agents of all teams are in one list, in the order of their turns. A ticket's id is its
 // position plus 1.
-data Inbox { agents: List<Agent> = [], tickets: List<Ticket> = [] }
+data Inbox {
+  agents: List<Agent> = [],
+  tickets: List<Ticket> = [],
+  rules: List<Rule> = [],
+  rules_version: Int = 0,
+}
+
+data Skip is Json { agent_id: Int, because: Text }
 
 fn Inbox.held_by(self, agent: Int) -> Int {
   @tickets.count(ticket => ticket.agent == agent and not ticket.is_closed)
@@ -29,8 +56,14 @@ fn Inbox.drain(edit self) {
       agent.team == @tickets[at].team and agent.is_online and @held_by(agent.id) < agent.capacity
     }) else continue
 
+    skipped = @agents[..turn].filter(ahead => ahead.team == @tickets[at].team).map(ahead => Skip {
+      agent_id: ahead.id,
+      because: if ahead.is_online { "at_capacity" } else { "offline" },
+    })
+
     agent = @agents.remove(turn)
     @tickets[at].agent = agent.id
+    @tickets[at].record(event("assigned").put("agent_id", agent.id).put("skipped", skipped))
     @agents.push(agent)
   }
 }
@@ -49,28 +82,68 @@ fn Ticket.text(self) -> Text {
   "{status} {@team} {@agent}"
 }
 
-const rules: [(Str, Int)] = [
-  (`priority >= 3 and subject contains "refund"`, 1),
-  ("priority >= 1", 2),
-]
+fn Inbox.set_rules(edit self, rules: [Rule]) {
+  expect scene.set_rules(rules.map(rule => (rule.condition(), rule.team()))).status() == 200
+  @rules = rules
+  @rules_version += 1
+}
 
 fn Inbox.submit(edit self, is_refund: Bool, priority: Int) {
   expect scene.submit(if is_refund { "A refund" } else { "Hello" }, priority).status() == 201
-  @tickets.push(Ticket {
-    team: if priority >= 3 and is_refund { 1 } else if priority >= 1 { 2 } else { 0 },
-  })
+  @tickets.push(Ticket {})
+  at = @tickets.size - 1
+  first = @rules.find_where(rule => rule.matches(is_refund, priority))
+    else return @tickets[at].record(event("matched_no_rule").put("rules_version", @rules_version))
+
+  rule = @rules[first]
+  shown = json.object()
+    .put("position", first + 1)
+    .put("name", "to {rule.team()}")
+    .put("condition", rule.condition())
+    .put("team_id", rule.team())
+
+  @tickets[at].record(
+    event("matched_rule").put("rules_version", @rules_version).object("rule", shown)
+  )
+
+  @offer(at, rule.team())
 }
 
-fn Inbox.close(edit self, at: Int) {
-  is_open = @tickets[at].agent != 0 and not @tickets[at].is_closed
-  expect lead().post("/tickets/{at + 1}/close", "").status() == if is_open { 200 } else { 409 }
-  if is_open { @tickets[at].is_closed = true }
+// The queues have drained before each step, so a ticket never waits just for older ones.
+fn Inbox.offer(edit self, at: Int, team: Int) {
+  @tickets[at].team = team
+  @drain()
+  if @tickets[at].agent != 0 { return }
+
+  members = @agents.filter(agent => agent.team == team)
+  because = if members.is_empty() {
+    "no_agents"
+  } else if members.all(agent => not agent.is_online) {
+    "all_offline"
+  } else {
+    "all_online_are_full"
+  }
+
+  @tickets[at].record(event("queued").put("because", because))
 }
 
-fn Inbox.send(edit self, at: Int, team: Int) {
+fn Inbox.close(edit self, at: Int, by: Account) {
+  edit ticket = @tickets[at]
+  is_open = ticket.agent != 0 and not ticket.is_closed
+  expect by.close(at + 1).status() == if is_open { 200 } else { 409 }
+  if not is_open { return }
+
+  ticket.is_closed = true
+  ticket.record(event("closed").put("by_account", by.id))
+}
+
+fn Inbox.send(edit self, at: Int, team: Int, by: Account) {
   is_in_triage = @tickets[at].team == 0
-  expect scene.send_to(team, at + 1).status() == if is_in_triage { 200 } else { 409 }
-  if is_in_triage { @tickets[at].team = team }
+  expect scene.send_to(team, at + 1, by.client).status() == if is_in_triage { 200 } else { 409 }
+  if not is_in_triage { return }
+
+  @tickets[at].record(event("sent_from_triage").put("team_id", team).put("by_account", by.id))
+  @offer(at, team)
 }
 
 fn Inbox.set_capacity(edit self, at: Int, capacity: Int) {
@@ -86,11 +159,13 @@ fn Inbox.toggle_online(edit self, at: Int) {
 }
 
 // Takes the agent out of their team, and adds them to this one.
-fn Inbox.move(edit self, at: Int, team: Int) {
+fn Inbox.move(edit self, at: Int, team: Int, by: Account) {
   agent = @agents.remove(at)
-  expect lead().delete("/agents/{agent.id}").status() == 204
+  expect by.client.delete("/agents/{agent.id}").status() == 204
   for edit ticket in @tickets {
-    if ticket.agent == agent.id and not ticket.is_closed { ticket.agent = 0 }
+    if ticket.agent != agent.id or ticket.is_closed { continue }
+    ticket.agent = 0
+    ticket.record(event("agent_removed").put("agent_id", agent.id).put("by_account", by.id))
   }
 
   @compare()
@@ -117,19 +192,31 @@ fn Inbox.compare(edit self) {
   }
 }
 
-fn Inbox.take_a_step(edit self, edit rng: random.Rng) {
+// `accounts` has the agents' own, by their ids.
+fn Inbox.take_a_step(
+  edit self,
+  edit rng: random.Rng,
+  leads: [Account],
+  accounts: Map<Int, Account>,
+) {
   (agent, ticket, team) = (rng.below(@agents.size), rng.below(@tickets.size), 1 + rng.below(2))
-  match rng.below(16) {
+  by = leads[rng.below(leads.size)]
+  match rng.below(17) {
     0..=5 => @submit(rng.below(4) > 0, rng.below(5))
-    6..=8 => @close(
-      @tickets.find_where(each => each.agent == @agents[agent].id and not each.is_closed)
-        else ticket
-    )
-    9 => @close(ticket)
-    10 => @send(@tickets.find_where(each => each.team == 0) else ticket, team)
+    6..=8 => {
+      id = @agents[agent].id
+      held = @tickets.find_where(each => each.agent == id and not each.is_closed)
+      @close(
+        held else ticket,
+        if held is not none and rng.below(2) == 0 { accounts[id] } else { by },
+      )
+    }
+    9 => @close(ticket, by)
+    10 => @send(@tickets.find_where(each => each.team == 0) else ticket, team, by)
     11 | 12 => @set_capacity(agent, rng.below(4))
     13 | 14 => @toggle_online(agent)
-    else => @move(agent, team)
+    15 => @set_rules(if rng.below(4) == 0 { Rule.all.reversed() } else { Rule.all })
+    else => @move(agent, team, by)
   }
 }
 
@@ -138,18 +225,23 @@ test "the server agrees with a plain model" {
   var rng = random.new(each(1, 2, 3, 4))
   with_server(() => {
     for name in ["billing", "general"] { _ = scene.add_team(name) }
-    _ = scene.set_rules(rules)
+    leads = [Account { id: 1, client: lead() }, scene.add_account("lee", "lead")]
 
-    var inbox = Inbox {}
+    var inbox = Inbox {}, accounts = Map<Int, Account>()
+    inbox.set_rules(Rule.all)
     for i in 0..6 {
-      inbox.join(scene.add_account("agent {i}", "agent").id, 1 + i % 2, 1 + i % 3)
+      account = scene.add_account("agent {i}", "agent")
+      inbox.join(account.id, 1 + i % 2, 1 + i % 3)
+      accounts[account.id] = account
     }
 
     inbox.submit(true, 3)
     inbox.compare()
-    for _ in 0..120 {
-      inbox.take_a_step(edit rng)
+    for _ in 0..130 {
+      inbox.take_a_step(edit rng, leads, accounts)
       inbox.compare()
     }
+
+    for at, ticket in inbox.tickets { expect scene.events_of(at + 1) == ticket.history }
   })
 }

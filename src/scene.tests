@@ -108,8 +108,8 @@ pub fn Account.close(self, ticket_id: Int) -> Reply {
   @client.post("/tickets/{ticket_id}/close", "")
 }
 
-pub fn send_to(team_id: Int, ticket_id: Int) -> Reply {
-  lead().post("/tickets/{ticket_id}/send", json.object().put("team_id", team_id).finish())
+pub fn send_to(team_id: Int, ticket_id: Int, by: TestClient = lead()) -> Reply {
+  by.post("/tickets/{ticket_id}/send", json.object().put("team_id", team_id).finish())
 }
 
 // Returns the ticket's events as JSON, without their times.
