@@ -1,6 +1,6 @@
 import keys
 import tasks
-import server/scenarios
+import server/scenarios { becomes_true, wait }
 import ./scene { join, lead, line_of, set_capacity, with_server }
 
 with scenarios
@@ -20,6 +20,21 @@ test "agents join at the back of the line, and changing them doesn't move them" 
     expect lead().get("/teams/{team}").json_at("line.0")
       == `{"id":3,"name":"bo","capacity":5,"is_online":false,"open_tickets":0}`
     expect lead().get("/teams").json_at("items") == `[{"id":1,"name":"billing"}]`
+  })
+}
+
+test "an agent who is added offline gets no tickets until they come online" {
+  with_server(() => {
+    team = scene.only_team()
+    ann = scene.add_account("ann", "agent")
+    _ = scene.submit()
+    expect join(team, ann.id, 3, is_online: false).json_at("is_online") == "false"
+    expect scene.submit().text_at("status") == "waiting"
+    wait(2s)
+    expect ann.open_tickets().is_empty()
+
+    ann.set_online(true)
+    expect becomes_true(2s, () => ann.open_tickets() == [1, 2])
   })
 }
 

@@ -11,7 +11,7 @@ import ./scene { Account, lead, with_server }
 with scenarios
 with Keys, keys.KeyChecks = scene.server_keys()
 
-data Agent { id: Int, team: Int, capacity: Int, is_online: Bool = true }
+data Agent { id: Int, team: Int, capacity: Int, is_online: Bool }
 
 // A team or an agent of 0 means none. `history` has each event's JSON, without its time.
 data Ticket { team: Int = 0, agent: Int = 0, is_closed: Bool = false, history: List<Text> = [] }
@@ -169,12 +169,12 @@ fn Inbox.move(edit self, at: Int, team: Int, by: Account) {
   }
 
   @compare()
-  @join(agent.id, team, agent.capacity)
+  @join(Agent { ..agent, team })
 }
 
-fn Inbox.join(edit self, id: Int, team: Int, capacity: Int) {
-  expect scene.join(team, id, capacity).status() == 201
-  @agents.push(Agent { id, team, capacity })
+fn Inbox.join(edit self, agent: Agent) {
+  expect scene.join(agent.team, agent.id, agent.capacity, agent.is_online).status() == 201
+  @agents.push(agent)
 }
 
 // Lets both drain their queues first.
@@ -231,7 +231,7 @@ test "the server agrees with a plain model" {
     inbox.set_rules(Rule.all)
     for i in 0..6 {
       account = scene.add_account("agent {i}", "agent")
-      inbox.join(account.id, 1 + i % 2, 1 + i % 3)
+      inbox.join(Agent { id: account.id, team: 1 + i % 2, capacity: 1 + i % 3, is_online: i != 2 })
       accounts[account.id] = account
     }
 

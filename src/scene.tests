@@ -69,9 +69,10 @@ pub fn ticket_ids(client: TestClient, query: Str = "") -> List<Int> {
   List.filled_by(page.int_at("items.size"), at => page.int_at("items.{at}.id"))
 }
 
-pub fn join(team_id: Int, account_id: Int, capacity: Int) -> Reply {
-  body = json.object().put("account_id", account_id).put("capacity", capacity).finish()
-  lead().post("/teams/{team_id}/agents", body)
+pub fn join(team_id: Int, account_id: Int, capacity: Int, is_online: Bool? = none) -> Reply {
+  var body = json.object().put("account_id", account_id).put("capacity", capacity)
+  if is_online is some(chosen) { body = body.put("is_online", chosen) }
+  lead().post("/teams/{team_id}/agents", body.finish())
 }
 
 pub fn add_agent(name: Str, team_id: Int, capacity: Int) -> Account {
