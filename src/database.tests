@@ -1,0 +1,67 @@
+// A statement with no `order by` may return its rows in any order. In a small test they nearly
+// always come out as they were written, so these tests first store them backwards.
+import keys
+import sql
+import server/scenarios { becomes_true }
+import server/test_db
+import ./scene { add_agent, add_team, events_of, lead, run_sql, set_rules, submit, with_server }
+
+with scenarios
+with Keys, keys.KeyChecks = scene.server_keys()
+
+// Returns one column of a query's rows.
+fn column(query: Sql) -> List<Text> { test_db.rows(query).map(row => row[0] else "null") }
+
+// An index would put the rows in order again, so this drops those that a statement could use.
+fn store_rules_backwards() {
+  run_sql("alter table rule drop constraint rule_pkey")
+  run_sql("create index backwards on rule (version, position desc)")
+  run_sql("cluster rule using backwards")
+}
+
+test "rules are tried and shown by position, however they're stored" {
+  with_server(() => {
+    teams = [add_team("billing"), add_team("sales"), add_team("general")]
+    _ = set_rules([("priority > 2", teams[0]), ("priority > 1", teams[1]), ("true", teams[2])])
+    store_rules_backwards()
+    expect column("select position from rule where version = 1") == ["3", "2", "1"]
+
+    for at, team in teams {
+      expect submit("Help", 3 - at).int_at("team_id") == team
+      expect lead().get("/rules").int_at("rules.{at}.team_id") == team
+    }
+  })
+}
+
+test "a history is in the order that it happened, however it's stored" {
+  with_server(() => {
+    ann = add_agent("ann", scene.only_team(), 1)
+    _ = submit()
+    _ = ann.close(1)
+    as_written = events_of(1)
+
+    run_sql("drop index event_by_ticket")
+    run_sql("create index backwards on ticket_event (ticket_id, id desc)")
+    run_sql("cluster ticket_event using backwards")
+    expect column("select id from ticket_event where ticket_id = 1") == ["3", "2", "1"]
+    expect events_of(1) == as_written
+  })
+}
+
+test "a queue is served from its oldest ticket, and a line from its front, however they're stored" {
+  with_server(() => {
+    team = scene.only_team()
+    (ann, bo) = (add_agent("ann", team, 0), add_agent("bo", team, 0))
+    for _ in 0..3 { _ = submit() }
+
+    run_sql("drop index ticket_by_team, ticket_by_status")
+    run_sql("create index backwards on ticket (team_id, status, id desc)")
+    run_sql("cluster ticket using backwards")
+    expect column("select id from ticket where team_id = 1 and status = 'waiting'")
+      == ["3", "2", "1"]
+
+    _ = scene.set_capacity(ann.id, 1)
+    expect becomes_true(2s, () => ann.open_tickets() == [1])
+    expect scene.line_of(team) == [bo.id, ann.id]
+  })
+}
