@@ -26,6 +26,8 @@ pub data Roster {
 }
 
 pub fn Roster.load(self, agent_id: Int) -> i128 {
+  claim result == @open.entry_list().count(entry => entry.value.agent_id == agent_id)
+
   maps.count(@open, held => held.agent_id == agent_id)
 }
 
@@ -96,6 +98,16 @@ pub type Holdup = older_tickets_first | no_agents | all_offline | all_online_are
 
 // Why a ticket that's left in the team's queue is still there.
 pub fn Roster.holdup(self) -> Holdup {
+  claim match result {
+    :older_tickets_first => any id, agent in @agents {
+      agent.is_online and @load(id) < agent.capacity
+    }
+    :no_agents => @agents.size == 0
+    :all_offline => @agents.size > 0 and every _, agent in @agents { not agent.is_online }
+    :all_online_are_full => (any _, agent in @agents { agent.is_online })
+      and every id, agent in @agents { not agent.is_online or @load(id) >= agent.capacity }
+  }
+
   if @has_room() { return :older_tickets_first }
   if @agents.is_empty() { return :no_agents }
   if @agents.any((_, agent) => agent.is_online) { :all_online_are_full } else { :all_offline }
@@ -108,6 +120,25 @@ pub data Skip is Json { agent_id: Int, because: Obstacle }
 pub data Handout { ticket_id: Int, agent_id: Int, skipped: List<Skip> }
 
 fn Roster.skipped_for(self, place: Int) -> List<Skip> {
+  claim every skip in result {
+    @agents.get(skip.agent_id) is some(agent)
+      and agent.place < place
+      and (skip.because == :offline) == not agent.is_online
+  }
+
+  claim every id, agent in @agents {
+    if agent.place < place {
+      any skip in result { skip.agent_id == id }
+    }
+  }
+
+  claim every at, skip in result {
+    every ahead in result[..at] {
+      ahead.agent_id != skip.agent_id
+        and @agents[ahead.agent_id].place <= @agents[skip.agent_id].place
+    }
+  }
+
   @in_line().filter(entry => entry.value.place < place).map(entry => Skip {
     agent_id: entry.key,
     because: if entry.value.is_online { :at_capacity } else { :offline },
