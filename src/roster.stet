@@ -8,6 +8,7 @@ import error
 import json { Json }
 import maps
 import sql { Row }
+import ./turns
 
 // A change loads all of a team's open tickets, so these two bound its cost.
 pub type Capacity = Int where 0 <= it <= 100
@@ -160,6 +161,9 @@ pub fn Roster.assign(edit self, ticket_id: Int) -> Handout? {
       }
   }
 
+  claim if result is some(given) { turns.is_next(old self, [], given.agent_id) }
+  claim if result is some(given) { turns.explains_skips(old self, [], given) }
+
   agent_id = try @next_agent()
   skipped = @skipped_for(@agents[agent_id].place)
   @open[ticket_id] = Assignment { agent_id }
@@ -176,6 +180,9 @@ pub fn Roster.assign_all(edit self, tickets: [Int]) -> List<Handout> {
   claim keeps_turns(old self, self) and keeps_holders(old self, self)
   claim spares_offline(old self, self)
   claim if (old self).is_valid() { @is_valid() }
+  claim turns.are_in_turn(old self, result)
+  claim turns.opens_just(old self, result, self)
+  claim turns.moves_just(old self, result, self)
 
   var handouts = List<Handout>()
   for ticket_id in tickets {
@@ -190,7 +197,14 @@ pub fn Roster.assign_all(edit self, tickets: [Int]) -> List<Handout> {
       if (old @open).has(id) { @open.get(id) == (old @open).get(id) }
     }
 
-    handouts.push(@assign(ticket_id) else break)
+    invariant turns.is_after(old self, handouts, self)
+    invariant turns.are_in_turn(old self, handouts)
+    invariant turns.opens_just(old self, handouts, self)
+
+    spec before = self
+    given = @assign(ticket_id) else break
+    proof turns.one_more(old self, handouts, before, given)
+    handouts.push(given)
   }
 
   handouts

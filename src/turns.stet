@@ -1,0 +1,128 @@
+// What it means to hand out tickets in turn. These are terms for claims, and never run. They share
+// nothing with the code that picks an agent, apart from the count of an agent's tickets.
+//
+// In each, `start` is the team before a change, and `given` is the change's handouts so far.
+import ./roster { Handout, Roster }
+
+pub spec fn load_after(start: Roster, given: [Handout], id: Int) -> Int {
+  start.load(id) + given.count(handout => handout.agent_id == id)
+}
+
+// Each handout sends its agent to the back of the line, and moves nobody else.
+pub spec fn place_after(start: Roster, given: [Handout], id: Int) -> Int {
+  latest = given.last() else return start.agents.get(id)?.place else 0
+  if latest.agent_id == id { return start.line.next_place + given.size - 1 }
+  place_after(start, given[..given.size - 1], id)
+}
+
+pub spec fn is_ahead(start: Roster, given: [Handout], id: Int, other: Int) -> Bool {
+  place_after(start, given, id) < place_after(start, given, other)
+}
+
+pub spec fn is_available(start: Roster, given: [Handout], id: Int) -> Bool {
+  start.agents.get(id) is some(agent)
+    and agent.is_online
+    and load_after(start, given, id) < agent.capacity
+}
+
+// The agent is the first in line who is online and has room.
+pub spec fn is_next(start: Roster, given: [Handout], id: Int) -> Bool {
+  is_available(start, given, id) and every other: Int {
+    if is_ahead(start, given, other, id) { not is_available(start, given, other) }
+  }
+}
+
+// `next.skipped` has everyone who was ahead of its agent, once each and from the front of the line,
+// and each reason is true.
+pub spec fn explains_skips(start: Roster, given: [Handout], next: Handout) -> Bool {
+  are_all_true = every skip in next.skipped {
+    start.agents.get(skip.agent_id) is some(agent)
+      and is_ahead(start, given, skip.agent_id, next.agent_id)
+      and match skip.because {
+        :offline => not agent.is_online
+        :at_capacity =>
+          agent.is_online and load_after(start, given, skip.agent_id) >= agent.capacity
+      }
+  }
+
+  has_everyone = every id: Int {
+    if start.agents.has(id) and is_ahead(start, given, id, next.agent_id) {
+      any skip in next.skipped { skip.agent_id == id }
+    }
+  }
+
+  is_in_order = every at, skip in next.skipped {
+    every earlier in next.skipped[..at] {
+      earlier.agent_id != skip.agent_id
+        and not is_ahead(start, given, skip.agent_id, earlier.agent_id)
+    }
+  }
+
+  are_all_true and has_everyone and is_in_order
+}
+
+// Each handout was right for the team as the ones before it had left it.
+pub spec fn are_in_turn(start: Roster, given: [Handout]) -> Bool {
+  latest = given.last() else return true
+  earlier = given[..given.size - 1]
+  are_in_turn(start, earlier)
+    and is_next(start, earlier, latest.agent_id)
+    and explains_skips(start, earlier, latest)
+}
+
+// The tickets that are newly open are exactly those in `given`, each with its handout's agent.
+pub spec fn opens_just(start: Roster, given: [Handout], end: Roster) -> Bool {
+  are_held = every handout in given {
+    end.open.get(handout.ticket_id) is some(held) and held.agent_id == handout.agent_id
+  }
+
+  are_held and every id: Int {
+    is_new = end.open.has(id) and not start.open.has(id)
+    given.count(handout => handout.ticket_id == id) == if is_new { 1 } else { 0 }
+  }
+}
+
+// Only the handouts have moved anyone in the line, and a newcomer is behind everyone who was there.
+pub spec fn moves_just(start: Roster, given: [Handout], end: Roster) -> Bool {
+  every id: Int {
+    if end.agents.get(id) is some(agent) {
+      if start.agents.has(id) {
+        agent.place == place_after(start, given, id)
+      } else {
+        agent.place >= start.line.next_place + given.size
+      }
+    }
+  }
+}
+
+// ## Steps of the proof
+
+// `now` has the same agents as `start`, with the loads and the places that `given` leaves them.
+pub spec fn is_after(start: Roster, given: [Handout], now: Roster) -> Bool {
+  now.line.next_place == start.line.next_place + given.size and every id: Int {
+    now.load(id) == load_after(start, given, id)
+      and now.agents.has(id) == start.agents.has(id)
+      and if now.agents.get(id) is some(agent) {
+        agent.capacity == start.agents[id].capacity
+          and agent.is_online == start.agents[id].is_online
+          and agent.place == place_after(start, given, id)
+      }
+  }
+}
+
+// A handout that's right for the team as it is now is right as the next of a batch.
+pub proof fn one_more(start: Roster, given: [Handout], now: Roster, next: Handout) {
+  require is_after(start, given, now) and are_in_turn(start, given)
+  require is_next(now, [], next.agent_id) and explains_skips(now, [], next)
+
+  claim are_in_turn(start, given + [next])
+
+  prove every id: Int {
+    place_after(now, [], id) == place_after(start, given, id) or not now.agents.has(id)
+  }
+
+  prove every id: Int { is_available(now, [], id) == is_available(start, given, id) }
+  prove is_next(start, given, next.agent_id)
+  prove explains_skips(start, given, next)
+  prove (given + [next])[..given.size] == given
+}
