@@ -8,7 +8,7 @@ import server/jobs_sql
 import server/row
 import ./access
 import ./history
-import ./locked_team { LockedTeam }
+import ./locked_team { LockedTeam, Moves }
 import ./roster { Roster }
 import ./routing { Message }
 import ./rules
@@ -81,8 +81,8 @@ fn oldest_waiting(edit tx: Tx, team: LockedTeam, most: Int) -> List<Int> {
 
 fn serve_queue(edit tx: Tx, team: LockedTeam) -> Roster {
   waiting = oldest_waiting(edit tx, team, batch_size)
-  (handouts, saved) = team.update(edit tx, roster => roster.assign_all(waiting))
-  for given in handouts {
+  (moves, saved) = team.update(edit tx, roster => Moves { handouts: roster.assign_all(waiting) })
+  for given in moves.handouts {
     tx.must_change("""
       update {access.tickets_to_move()} set status = 'open', agent_id = {given.agent_id}
       where id = {given.ticket_id} and status = 'waiting'
@@ -97,19 +97,29 @@ fn serve_queue(edit tx: Tx, team: LockedTeam) -> Roster {
 }
 
 // Other modules change a roster through this, so that none can make room and leave tickets waiting.
+// `change` isn't proved if it hands out a ticket or closes one.
 pub fn update_roster(
   edit tx: Tx,
   team: LockedTeam,
   change: pure fn(edit Roster) fails error.Error,
 ) -> Roster {
-  (_, saved) = team.update(edit tx, change)
+  (_, saved) = team.update(edit tx, roster => {
+    change(edit roster)
+    Moves {}
+  })
+
   drain_later_if_needed(edit tx, team, saved)
   saved
 }
 
 // Fails with 409 unless one of the team's agents has the ticket open.
 pub fn close(edit tx: Tx, team: LockedTeam, id: Int, by_account: Int) -> Location {
-  _ = update_roster(edit tx, team, roster => roster.close(id))
+  (_, saved) = team.update(edit tx, roster => {
+    roster.close(id)
+    Moves { closed: id }
+  })
+
+  drain_later_if_needed(edit tx, team, saved)
   tx.must_change("update {access.tickets_to_move()} set status = 'closed' where id = {id}")
   history.record(edit tx, id, :closed(history.Closed { by_account }))
   locate(edit tx, id)

@@ -4,7 +4,8 @@ import error
 import server/db { Tx }
 import server/db_group
 import ./access
-import ./roster { Roster }
+import ./roster { Handout, Roster }
+import ./turns
 
 // A team whose roster and queue no other transaction can change until this one ends. Lock the team
 // before writing any of its tickets, so that no two transactions wait for each other.
@@ -25,26 +26,34 @@ fn roster_tables(edit rows: Roster, edit tables: db_group.Tables) {
   tables.rows("assignment (team_id, ticket_id)", edit rows.open)
 }
 
+// A change's own account of what it did to tickets, which `keep_rules` holds it to. It leaves out
+// those that go back to the queue because their agent left.
+pub data Moves { handouts: List<Handout> = [], closed: Int? = none }
+
 // Returns what `change` returns, and the roster as it's now stored.
-pub fn LockedTeam.update<T: Owned>(
+pub fn LockedTeam.update(
   self,
   edit tx: Tx,
-  change: pure fn(edit Roster) -> T fails error.Error,
-) -> (T, Roster) {
+  change: pure fn(edit Roster) -> Moves fails error.Error,
+) -> (Moves, Roster) {
   key = db_group.key(["{@id}"])
   db_group.update(edit tx, key, Roster {}, roster_tables, Roster.is_valid, team => {
     keep_rules(edit team, change)
   })
 }
 
-fn keep_rules<T: Owned>(
-  edit team: Roster,
-  change: pure fn(edit Roster) -> T fails error.Error,
-) -> T {
+fn keep_rules(edit team: Roster, change: pure fn(edit Roster) -> Moves fails error.Error) -> Moves {
   claim if succeeds and (old team).is_valid() { team.is_valid() }
   claim if succeeds and (old team).is_valid() { roster.keeps_turns(old team, team) }
   claim if succeeds { roster.keeps_holders(old team, team) }
   claim if succeeds { roster.spares_offline(old team, team) }
+
+  // Turns are judged from the team as it was loaded, so a change that makes room has to be saved
+  // before the one that hands out tickets.
+  claim if succeeds { turns.are_in_turn(old team, result.handouts) }
+  claim if succeeds { turns.opens_just(old team, result.handouts, team) }
+  claim if succeeds { turns.moves_just(old team, result.handouts, team) }
+  claim if succeeds and (old team).is_valid() { roster.keeps_open(old team, team, result.closed) }
 
   change(edit team)
 }

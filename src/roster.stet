@@ -59,6 +59,15 @@ pub spec fn keeps_holders(earlier: Roster, later: Roster) -> Bool {
   }
 }
 
+// A ticket stays open unless it's the one that was closed, or its agent has left the team.
+pub spec fn keeps_open(earlier: Roster, later: Roster, closed: Int?) -> Bool {
+  every id: Int {
+    if earlier.open.get(id) is some(held) {
+      later.open.has(id) == (closed != some(id) and later.agents.has(held.agent_id))
+    }
+  }
+}
+
 // Someone who is away comes back to no more tickets than they left.
 pub spec fn spares_offline(earlier: Roster, later: Roster) -> Bool {
   every id: Int {
@@ -183,6 +192,7 @@ pub fn Roster.assign_all(edit self, tickets: [Int]) -> List<Handout> {
   claim turns.are_in_turn(old self, result)
   claim turns.opens_just(old self, result, self)
   claim turns.moves_just(old self, result, self)
+  claim if (old self).is_valid() { keeps_open(old self, self, none) }
 
   var handouts = List<Handout>()
   for ticket_id in tickets {
