@@ -39,6 +39,14 @@ pub fn Roster.is_valid(self) -> Bool {
   }) and (every _, held in @open { @agents.has(held.agent_id) })
 }
 
+// The claims on a change and the check on each save both call `is_valid`, so a slip in it would
+// otherwise loosen them together.
+pub proof fn nobody_is_overloaded(team: Roster, id: Int) {
+  require team.is_valid()
+
+  claim team.load(id) <= (team.agents.get(id)?.capacity else 0)
+}
+
 // An agent goes to the back of the line if they received a ticket, and otherwise keeps their place.
 pub spec fn keeps_turns(earlier: Roster, later: Roster) -> Bool {
   every id: Int {
@@ -74,6 +82,12 @@ pub spec fn spares_offline(earlier: Roster, later: Roster) -> Bool {
     if later.agents.get(id) is some(now) and not now.is_online {
       later.load(id) <= earlier.load(id)
     }
+  }
+}
+
+spec fn keeps_others(earlier: Roster, later: Roster, agent_id: Int) -> Bool {
+  every id: Int {
+    id == agent_id or later.agents.get(id) == earlier.agents.get(id)
   }
 }
 
@@ -170,6 +184,7 @@ pub fn Roster.assign(edit self, ticket_id: Int) -> Handout? {
       }
   }
 
+  claim if (old self).is_valid() { @is_valid() }
   claim if result is some(given) { turns.is_next(old self, [], given.agent_id) }
   claim if result is some(given) { turns.explains_skips(old self, [], given) }
 
@@ -223,6 +238,9 @@ pub fn Roster.assign_all(edit self, tickets: [Int]) -> List<Handout> {
 pub fn not_open() -> error.Error { error.conflict("the ticket isn't open", code: "not_open") }
 
 pub fn Roster.close(edit self, ticket_id: Int) {
+  claim succeeds == (old @open).has(ticket_id)
+  claim not @open.has(ticket_id) and identical(@agents, old @agents)
+
   if not @open.has(ticket_id) { fail not_open() }
 
   _ = @open.swap_remove(ticket_id)
@@ -230,6 +248,13 @@ pub fn Roster.close(edit self, ticket_id: Int) {
 
 // A new agent starts at the back of the line.
 pub fn Roster.join(edit self, agent_id: Int, capacity: Capacity, is_online: Bool) {
+  claim succeeds == (old @agents.size < 200 and not (old @agents).has(agent_id))
+  claim if succeeds {
+    @agents.get(agent_id) == some(Agent { capacity, is_online, place: old @line.next_place })
+  }
+
+  claim keeps_others(old self, self, agent_id)
+
   if @agents.size >= max_agents {
     fail error.conflict("a team can have {max_agents} agents", code: "team_full")
   }
@@ -239,16 +264,33 @@ pub fn Roster.join(edit self, agent_id: Int, capacity: Capacity, is_online: Bool
 }
 
 pub fn Roster.leave(edit self, agent_id: Int) {
+  claim succeeds == (old @agents).has(agent_id)
+  claim not @agents.has(agent_id) and keeps_others(old self, self, agent_id)
+
   _ = error.found(@agents.swap_remove(agent_id))
   @open.retain((_, held) => held.agent_id != agent_id)
 }
 
 pub fn Roster.set_online(edit self, agent_id: Int, is_online: Bool) {
+  claim succeeds == (old @agents).has(agent_id)
+  claim if succeeds {
+    @agents.get(agent_id) == some(Agent { ..(old @agents)[agent_id], is_online })
+  }
+
+  claim keeps_others(old self, self, agent_id)
+
   edit agent = @agents.get(agent_id) else fail error.not_found()
   agent.is_online = is_online
 }
 
 pub fn Roster.set_capacity(edit self, agent_id: Int, capacity: Capacity) {
+  claim succeeds == ((old @agents).has(agent_id) and capacity >= (old self).load(agent_id))
+  claim if succeeds {
+    @agents.get(agent_id) == some(Agent { ..(old @agents)[agent_id], capacity })
+  }
+
+  claim keeps_others(old self, self, agent_id)
+
   load = @load(agent_id)
   edit agent = @agents.get(agent_id) else fail error.not_found()
   if capacity < load {
