@@ -22,6 +22,14 @@ pub data Location is Row { id: Int, status: Status, team_id: Int?, agent_id: Int
 pub Location is Json { writes_null = true }
 
 pub fn receive(edit tx: Tx, message: Message) -> Location {
+  // The ticket is added once, for the team of the rule that was picked, or for triage if none was.
+  claim if succeeds { add_ticket.calls.size == 1 }
+  claim before add_ticket(_, added, team_id) {
+    added == message and any rules.judge(_, judged) returned verdict {
+      judged == message and team_id == verdict.rule?.team_id
+    }
+  }
+
   verdict = rules.judge(edit tx, message)
   rule = verdict.rule else {
     id = add_ticket(edit tx, message, none)

@@ -14,10 +14,11 @@ pub type LockedTeam { pub readonly id: Int }
 // Fails with 404 if there's no such team. db_group has a lock of its own, but takes it too late to
 // cover a read of the queue.
 pub fn lock(edit tx: Tx, id: Int) -> LockedTeam {
+  claim if succeeds { result.id == id }
+
   teams = access.teams_to_lock()
-  LockedTeam {
-    id: error.found(tx.one<Int>("select id from {teams} where id = {id} for no key update")),
-  }
+  _ = error.found(tx.one<Int>("select id from {teams} where id = {id} for no key update"))
+  LockedTeam { id }
 }
 
 fn roster_tables(edit rows: Roster, edit tables: db_group.Tables) {

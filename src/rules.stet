@@ -43,13 +43,40 @@ fn rules_of(edit tx: Tx, version: Int) -> List<PlacedRule> {
 pub data Verdict { version: Int, rule: PlacedRule? }
 
 pub fn judge(edit tx: Tx, message: Message) -> Verdict {
-  version = current_version(edit tx)
-  rules = rules_of(edit tx, version)
-  conditions = rules.map(rule => {
-    Condition.parse(rule.condition) catch _ { panic("a rule is checked before it's saved") }
-  })
+  claim if succeeds {
+    last current_version returned latest and latest == result.version
+  }
 
-  Verdict { version, rule: routing.first_match(conditions, message).map(at => copy rules[at]) }
+  claim if succeeds {
+    any rules_of(_, read) returned saved {
+      read == result.version and result.rule == first_rule(saved, message)
+    }
+  }
+
+  version = current_version(edit tx)
+  Verdict { version, rule: first_rule(rules_of(edit tx, version), message) }
+}
+
+fn PlacedRule.parsed(self) -> Condition {
+  Condition.parse(@condition) catch _ { panic("a rule is checked before it's saved") }
+}
+
+// This is for claims. To a proof, its result is none if the rule's condition can't be tried.
+fn PlacedRule.matches(self, message: Message) -> Bool? { @parsed().matches(message.fields()) }
+
+// This goes by the rules' positions, whatever order they're passed in.
+fn first_rule(rules: [PlacedRule], message: Message) -> PlacedRule? {
+  claim if result is some(chosen) { rules.has(chosen) and chosen.matches(message) == some(true) }
+  claim every rule in rules {
+    if rule.matches(message) == some(true) {
+      result is some(chosen) and chosen.position <= rule.position
+    }
+  }
+
+  in_order = rules.sorted_by(rule => rule.position)
+  conditions = in_order.map(rule => rule.parsed())
+  at = try routing.first_match(conditions, message)
+  in_order[at]
 }
 
 fn show_current(lead: Lead, edit tx: Tx) -> RuleList {
