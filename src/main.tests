@@ -1,5 +1,6 @@
 import server/access_test { Customer }
 import server/scenarios { TestClient, anonymous }
+import server/two_worlds
 import ./scene { add_account, lead, with_server }
 
 with scenarios
@@ -73,4 +74,27 @@ fn set_up_agent(name: Str) -> Customer {
 test "no route lets an agent see or change another's tickets" {
   set_time_limit(5m)
   access_test.run(with_server, set_up_agent)
+}
+
+// Ids count up, so anyone can tell how many tickets there are. What they say is the secret.
+test "no reply to another agent or to an intake account depends on what a ticket says" {
+  set_time_limit(5m)
+  two_worlds.run(with_server, worlds => {
+    team = scene.only_team()
+    (ann, bo) = (scene.add_agent("ann", team, 1), scene.add_agent("bo", team, 2))
+    form = add_account("form", "intake").client
+    _ = worlds.secretly_either(
+      owner: ann.client,
+      outsiders: [bo.client, form, anonymous()],
+      () => lead().post("/tickets", `{"channel":"mail","sender":"kim","subject":"Refund"}`),
+      () => lead().post(
+        "/tickets",
+        `{"channel":"web","sender":"max","subject":"Lawsuit","body":"See you","priority":9}`,
+      ),
+    )
+
+    expect scene.submit().int_at("agent_id") == bo.id
+    expect bo.close(1).status() == 404
+    worlds.also_get(["/tickets?agent_id={ann.id}", "/tickets?status=open&limit=1"])
+  })
 }
