@@ -68,3 +68,20 @@ test "an agent sets only whether they themselves are online" {
     expect lead().patch("/agents/{bo.id}", `{"is_online":false}`).json_at("is_online") == "false"
   })
 }
+
+test "a change to an agent who is being removed comes first, or gets 404" {
+  with_server(() => {
+    team = scene.add_team("billing")
+    ann = scene.add_agent("ann", team, 1)
+    replies = simulate(only: [], () => tasks.map_index(2, i => {
+      if i == 0 {
+        lead().delete("/agents/{ann.id}")
+      } else {
+        lead().patch("/agents/{ann.id}", `{}`)
+      }
+    }))
+
+    expect replies[0].status() == 204 and replies[1].status() is 200 | 404
+    expect line_of(team).is_empty()
+  })
+}

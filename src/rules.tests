@@ -44,3 +44,13 @@ test "when two leads save the same version, only one succeeds" {
     expect lead().put("/rules", `{"version":7,"rules":[]}`).text_at("code") == "stale_version"
   })
 }
+
+test "each version of the rules names the lead who saved it" {
+  with_server(() => {
+    lee = scene.add_account("lee", "lead")
+    expect lee.client.put("/rules", `{"version":0,"rules":[]}`).status() == 200
+    _ = set_rules([])
+    expect lead().get("/rules/1").int_at("saved_by") == lee.id
+    expect lead().get("/rules/2").int_at("saved_by") == 1
+  })
+}

@@ -56,3 +56,16 @@ test "a malformed ticket is refused" {
     expect ticket_ids(lead()).is_empty()
   })
 }
+
+test "a ticket keeps the priority that it was routed by, and is listed under its agent alone" {
+  with_server(() => {
+    team = scene.only_team()
+    agents = ["ann", "bo", "cy"].map(name => scene.add_agent(name, team, 1))
+    for priority in [7, -2, 0] { _ = scene.submit("Help", priority) }
+
+    expect lead().get("/tickets/1").int_at("priority") == 7
+    expect lead().get("/tickets").int_at("items.1.priority") == -2
+    expect ticket_ids(lead(), "agent_id={agents[1].id}") == [2]
+    expect ticket_ids(agents[0].client, "agent_id={agents[1].id}").is_empty()
+  })
+}
