@@ -32,9 +32,11 @@ pub data Assigned { agent_id: Int, skipped: List<Skip> }
 pub data Removed { agent_id: Int, by_account: Int }
 pub data Closed { by_account: Int }
 
+// `now()` is when the transaction began, which may be long before it got the team's lock.
 pub fn record(edit tx: Tx, ticket_id: Int, take event: Event) {
   tx.execute("""
-    insert into {access.events_to_record()} (ticket_id, event) values ({ticket_id}, {json.AsText(event)})
+    insert into {access.events_to_record()} (ticket_id, at, event)
+    values ({ticket_id}, clock_timestamp(), {json.AsText(event)})
     """)
 }
 

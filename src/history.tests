@@ -1,4 +1,5 @@
 import keys
+import time
 import server/scenarios { becomes_true }
 import ./scene { add_agent, add_team, events_of, lead, set_rules, submit, with_server }
 
@@ -97,5 +98,18 @@ test "a history has the version of the rules that didn't match, and the lead who
       `{"event":"assigned","agent_id":3,"skipped":[]}`,
       `{"event":"closed","by_account":4}`,
     ]
+  })
+}
+
+test "an event's time is when it happened, and not when its transaction began" {
+  with_server(() => {
+    _ = add_agent("ann", scene.only_team(), 1)
+    scenarios.set_peer("sql", :slow(100ms))
+    _ = submit()
+    scenarios.set_peer("sql", :ok)
+
+    reply = lead().get("/tickets/1/history")
+    times = [0, 1].filter_map(at => time.parse(reply.text_at("events.{at}.at")))
+    expect times[1] - times[0] >= 100ms
   })
 }

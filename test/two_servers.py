@@ -1,9 +1,11 @@
 #!/usr/bin/env python3
 """Runs two copies of the built server on one database, with races and the largest inputs."""
 import concurrent.futures
+import datetime
 import http.client
 import json
 import os
+import re
 import secrets
 import subprocess
 import time
@@ -70,6 +72,20 @@ def tickets(team, status):
     return found
 
 
+def check_history(ticket):
+    events = call("GET", f"/tickets/{ticket['id']}/history")["events"]
+    expected = {
+        "waiting": "matched_rule queued",
+        "open": "matched_rule (queued )?assigned",
+        "closed": "matched_rule (queued )?assigned closed",
+    }[ticket["status"]]
+    assert re.fullmatch(expected, " ".join(each["event"] for each in events)), (ticket, events)
+    assert all(each["agent_id"] == ticket["agent_id"] for each in events if "agent_id" in each)
+
+    times = [datetime.datetime.fromisoformat(each["at"]) for each in events]
+    assert times == sorted(times), (ticket, events)
+
+
 def racing_callers_keep_turns_and_capacities():
     team, agents = add_team("racing", [10] * 5)
     set_rules(["true"], team)
@@ -89,6 +105,22 @@ def racing_callers_keep_turns_and_capacities():
         eventually(lambda: [each["id"] for each in tickets(team, "open")] == ids[start + 50:][:50])
 
     assert [each["id"] for each in tickets(team, "waiting")] == ids[200:]
+    for status in ["waiting", "open", "closed"]:
+        at_once(check_history, tickets(team, status))
+
+
+def a_history_never_goes_back_in_time():
+    """A request may wait for the team's lock, and then hand out a ticket that came meanwhile."""
+    team, agents = add_team("busy", [1] * 8)
+    set_rules(["true"], team)
+
+    def submit_and_close(server):
+        path = f"/tickets/{submit(server)['id']}"
+        eventually(lambda: call("GET", path)["status"] == "open")
+        call("POST", f"{path}/close", server=server)
+
+    at_once(submit_and_close, range(300))
+    at_once(check_history, tickets(team, "closed"))
 
 
 def the_largest_rules_judge_the_largest_ticket():
@@ -146,6 +178,7 @@ def main():
         eventually(lambda: is_up(0) and is_up(1))
         for check in [
             racing_callers_keep_turns_and_capacities,
+            a_history_never_goes_back_in_time,
             the_largest_rules_judge_the_largest_ticket,
             the_largest_team_fills_up_and_drains,
         ]:
