@@ -133,6 +133,8 @@ test "whatever fails, a ticket is taken in once, and a close is followed by its 
     expect becomes_true(2m, () => ann.open_tickets() == [2])
     expect gateway.post("/tickets", scene.mail("Help")).status() == 201
     expect ticket_ids(lead(), "status=waiting").size == 1 and ticket_ids(lead()).size == 3
+    expect scene.events_of(1)[2..] == [`{"event":"closed","by_account":2}`]
+    expect scene.events_of(2)[2..] == [`{"event":"assigned","agent_id":2,"skipped":[]}`]
   })
 }
 
