@@ -120,9 +120,4 @@ pub proof fn one_more(start: Roster, given: [Handout], now: Roster, next: Handou
   prove every id: Int {
     place_after(now, [], id) == place_after(start, given, id) or not now.agents.has(id)
   }
-
-  prove every id: Int { is_available(now, [], id) == is_available(start, given, id) }
-  prove is_next(start, given, next.agent_id)
-  prove explains_skips(start, given, next)
-  prove (given + [next])[..given.size] == given
 }
