@@ -20,6 +20,7 @@
 - An account is in at most one team. A lead's account can join one, and an intake account can't.
 - An agent who joins, or rejoins, starts at the back of the line, and is online unless the lead says otherwise.
 - A ticket that comes from triage, or from an agent who was removed, waits ahead of newer tickets.
+- An event in a history has the time that it was recorded, so a ticket's first event can be a little later than its `received_at`.
 - A ticket never leaves its team, a closed one can't be reopened, and closing it again gets 409.
 - An agent who goes offline keeps their open tickets. One who is removed from a team keeps their token, and can still read the tickets that they closed.
 - Teams, accounts and tickets are never deleted, and two teams can't have the same name.

@@ -54,15 +54,30 @@ A condition is about `channel`, `sender`, `subject`, `body` and `priority`. It c
     sender like "%@example.com" and not (channel = "web" or priority in (0, 1))
 
 ## What's proved, and what's tested
-**Proved:**
-- The rule that's picked is the first whose condition matches, and none is picked only if none matches. Reading the saved rules, and what a condition means, are only tested.
-- No change to a team puts an agent over their capacity, gives a ticket to an offline agent, or gives an open ticket to a second agent.
-- An agent who receives a ticket goes behind those who didn't, and nobody else's place in the line changes.
-- A ticket that's offered to a team goes to the first agent in line who is online and has room, and to nobody only if there's no such agent.
-- A batch of waiting tickets is handed out from its front, until it's done or nobody has room. That the batch has the queue's oldest tickets is only tested.
+**Proved about routing:**
+- A new ticket is added for the team of the first rule that matches it, or for triage if none does. "First" goes by the rules' positions, whatever order the database returns them in.
 
-The proofs about teams cover a team as it's loaded into memory. Locking, loading and saving it are only tested.
+That proof starts from the rules as they were read, and ends at the call that inserts the ticket. Those statements, and what a condition means, are only tested.
+
+**Proved of every change to a team,** including any that's added later:
+- It puts no agent over their capacity, gives no ticket to an offline agent, and gives no open ticket to a second agent.
+- Each ticket that it hands out goes to the first agent in line who is online and has room, counting the tickets just before it. That agent then holds it, and no other ticket becomes open.
+- Each handout lists everyone who was skipped, once each and in the line's order, with a true reason.
+- An agent who receives a ticket goes to the back of the line, a newcomer starts there, and nobody else's place changes.
+- An open ticket stays open, unless the change reports closing it or its agent leaves the team.
+
+**Proved of the changes that there are today:**
+- A batch of waiting tickets is handed out from its front, until it's done or nobody has room. That the batch has the queue's oldest tickets is only tested.
+- The reason that a team gives for a wait is true of that team.
+- Adding, changing or removing an agent sets just what was asked, and leaves the other agents alone. A team refuses only an agent it already has, a 201st agent, a change to one it doesn't have, a capacity below what's held, or closing a ticket that isn't open. What a route refuses before that is only tested.
+
+The proofs about teams cover a team as it's loaded into memory, and some suppose that it was stored within its capacities. Locking, loading and saving it are only tested. So is passing a request's values to a change, and copying its result to the ticket and its history.
 
 **Checked at run time:** The database refuses a ticket that isn't with exactly one agent or in exactly one queue, and an open ticket that isn't counted against its agent. Capacities are checked again whenever a team is saved.
 
-**Only tested:** that queues drain, even after a crash or a lost reply; that a history is right; and who may see and change what. The tests also compare the server with a plain model over random steps, and test/two_servers.py races two real copies and tries the largest rules, ticket and team.
+**Only tested:**
+- Queues drain, oldest ticket first, even after a crash or a lost reply. The simulation tries a sample of the possible faults.
+- A history has every move once, in order, with the right rule, version, reason and account. Nothing makes a new route record its moves.
+- Who may see and change what, and that no reply to another agent or an intake account depends on what a ticket says. Ids count up, so the number of tickets isn't secret.
+
+The tests compare tickets, lines and histories with a plain model over random steps, and run the ordered queries on rows that are stored backwards. test/two_servers.py races two real copies, checks the histories that they leave, and tries the largest rules, ticket and team.
