@@ -133,8 +133,15 @@ test "whatever fails, a ticket is taken in once, and a close is followed by its 
     expect becomes_true(2m, () => ann.open_tickets() == [2])
     expect gateway.post("/tickets", scene.mail("Help")).status() == 201
     expect ticket_ids(lead(), "status=waiting").size == 1 and ticket_ids(lead()).size == 3
-    expect scene.events_of(1)[2..] == [`{"event":"closed","by_account":2}`]
-    expect scene.events_of(2)[2..] == [`{"event":"assigned","agent_id":2,"skipped":[]}`]
+
+    // One query, since a longer run means that fewer faults are tried.
+    histories = test_db.rows("""
+      select string_agg(event->>'event', ' ' order by id) from ticket_event
+      group by ticket_id order by ticket_id
+      """)
+
+    expect histories.map(row => row[0] else "")
+      == ["matched_rule assigned closed", "matched_rule queued assigned", "matched_rule queued"]
   })
 }
 
