@@ -138,17 +138,32 @@ def the_largest_rules_judge_the_largest_ticket():
         assert call("GET", f"{path}/history")["events"][0]["rule"]["position"] == 200
 
 
-def the_largest_team_fills_up_and_drains():
-    team, agents = add_team("huge", [100] * 200)
-    set_rules(["true"], team)
+def run_sql(statement):
+    subprocess.run(["psql", "-q", os.environ["DATABASE_URL"], "-c", statement], check=True)
 
-    # Leave room for one ticket. Sending the rest one by one would take many minutes.
-    subprocess.run(["psql", "-q", os.environ["DATABASE_URL"], "-c", f"""
+
+def add_largest_team(name, room):
+    """Only its last agent has room. Sending the other tickets one by one would take many minutes."""
+    team, agents = add_team(name, [100] * 200)
+    run_sql(f"""
         with added as (
           insert into ticket (channel, sender, subject, body, priority, status, team_id, agent_id)
           select 'mail', 'kim', '', '', 0, 'open', team_id, id from agent, generate_series(1, 100) n
-          where team_id = {team} and (id, n) <> ({agents[-1]}, 100) returning *)
-        insert into assignment select id, team_id, agent_id from added"""], check=True)
+          where team_id = {team} and (id <> {agents[-1]} or n > {room}) returning *)
+        insert into assignment select id, team_id, agent_id from added""")
+    return team, agents
+
+
+def add_backlog(team, size):
+    """Leaves the team as it is between two batches of a drain, but with no job to race against."""
+    run_sql(f"""
+        insert into ticket (channel, sender, subject, body, priority, status, team_id)
+        select 'mail', 'kim', '', '', 0, 'waiting', {team} from generate_series(1, {size})""")
+
+
+def the_largest_team_fills_up_and_drains():
+    team, agents = add_largest_team("huge", room=1)
+    set_rules(["true"], team)
 
     last = submit()
     assert last["agent_id"] == agents[-1]
@@ -163,6 +178,15 @@ def the_largest_team_fills_up_and_drains():
     assert len(tickets(team, "waiting")) == 100
     call("POST", f"/teams/{team}/agents", {"account_id": agents[0], "capacity": 100})
     eventually(lambda: not tickets(team, "waiting"))
+
+
+def a_ticket_is_sent_to_the_largest_team_while_it_drains():
+    team, agents = add_largest_team("draining", room=100)
+    set_rules([], team)
+    add_backlog(team, 20)
+    path = f"/tickets/{submit()['id']}"
+    call("POST", f"{path}/send", {"team_id": team})
+    eventually(lambda: call("GET", path)["agent_id"] == agents[-1])
 
 
 def main():
@@ -181,6 +205,7 @@ def main():
             a_history_never_goes_back_in_time,
             the_largest_rules_judge_the_largest_ticket,
             the_largest_team_fills_up_and_drains,
+            a_ticket_is_sent_to_the_largest_team_while_it_drains,
         ]:
             began = time.monotonic()
             check()
