@@ -1,3 +1,5 @@
+import tasks
+
 // The agents have the ids 1, 2 and so on, and stand in that order.
 fn team_of(capacities: [Capacity]) -> Roster {
   var roster = Roster {}
@@ -78,4 +80,26 @@ test "a team says why a ticket has to wait" {
   expect roster.holdup() == :all_online_are_full
   roster.set_online(2, false)
   expect roster.holdup() == :all_offline
+}
+
+// Each of the 200 agents is full, apart from the one at this place in the line.
+fn largest_team(has_room: Int) -> Roster {
+  var roster = team_of(List.filled(200, Capacity(100)))
+  for id in 1..=200 {
+    if id == has_room { continue }
+    for n in 0..100 { roster.open[id * 100 + n] = Assignment { agent_id: id } }
+  }
+
+  roster
+}
+
+// A request is stopped if it computes for 250 ms at a stretch, and it has to check the team too.
+test "the largest team hands out a batch in a small part of a request's CPU time" {
+  start = largest_team(has_room: each(1, 100, 200))
+  handouts = tasks.isolated(limits: tasks.Limits { cpu: :total(100ms) }, () => {
+    var roster = copy start
+    roster.assign_all(List.filled_by(20, at => at))
+  })
+
+  expect handouts.size == 20
 }

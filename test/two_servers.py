@@ -180,13 +180,23 @@ def the_largest_team_fills_up_and_drains():
     eventually(lambda: not tickets(team, "waiting"))
 
 
-def a_ticket_is_sent_to_the_largest_team_while_it_drains():
+def the_largest_team_takes_changes_while_it_drains():
     team, agents = add_largest_team("draining", room=100)
-    set_rules([], team)
-    add_backlog(team, 20)
-    path = f"/tickets/{submit()['id']}"
-    call("POST", f"{path}/send", {"team_id": team})
-    eventually(lambda: call("GET", path)["agent_id"] == agents[-1])
+    set_rules(['subject = "Direct"'], team)
+    in_triage = submit()["id"]
+    held = call("GET", f"/tickets?agent_id={agents[0]}")["items"][0]["id"]
+
+    for change in [
+        lambda: call("POST", f"/tickets/{in_triage}/send", {"team_id": team}),
+        lambda: submit(subject="Direct"),
+        lambda: call("POST", f"/tickets/{held}/close"),
+        lambda: call("PATCH", f"/agents/{agents[1]}", {"is_online": False}),
+    ]:
+        add_backlog(team, 20)
+        change()
+        eventually(lambda: not tickets(team, "waiting"))
+
+    assert call("GET", f"/tickets/{in_triage}")["agent_id"] == agents[-1]
 
 
 def main():
@@ -205,7 +215,7 @@ def main():
             a_history_never_goes_back_in_time,
             the_largest_rules_judge_the_largest_ticket,
             the_largest_team_fills_up_and_drains,
-            a_ticket_is_sent_to_the_largest_team_while_it_drains,
+            the_largest_team_takes_changes_while_it_drains,
         ]:
             began = time.monotonic()
             check()
