@@ -91,14 +91,30 @@ spec fn keeps_others(earlier: Roster, later: Roster, agent_id: Int) -> Bool {
   }
 }
 
-fn Roster.can_take(self, id: Int, agent: Agent) -> Bool {
-  agent.is_online and @load(id) < agent.capacity
+// Everyone's `load`, in one pass over the open tickets. It leaves out an agent who has none.
+fn Roster.loads(self) -> Map<Int, Int> {
+  claim every id: Int { (result.get(id) else 0) == @load(id) }
+
+  var loads = Map<Int, Int>()
+  entries = @open.entry_list()
+  for at, entry in entries {
+    invariant every id: Int {
+      (loads.get(id) else 0) == entries[..at].count(each => each.value.agent_id == id)
+    }
+
+    loads.increment(entry.value.agent_id)
+  }
+
+  loads
 }
+
+fn Agent.can_take(self, load: i128) -> Bool { @is_online and load < @capacity }
 
 pub fn Roster.has_room(self) -> Bool {
   claim result == any id, agent in @agents { agent.is_online and @load(id) < agent.capacity }
 
-  @agents.any((id, agent) => @can_take(id, agent))
+  loads = @loads()
+  @agents.any((id, agent) => agent.can_take(loads.get(id) else 0))
 }
 
 pub fn Roster.in_line(self) -> List<MapEntry<Int, Agent>> {
@@ -109,13 +125,15 @@ pub fn Roster.in_line(self) -> List<MapEntry<Int, Agent>> {
 pub fn Roster.next_agent(self) -> Int? {
   claim (result is not none) == @has_room()
   claim if result is some(chosen) {
-    @agents.get(chosen) is some(first) and @can_take(chosen, first) and every id, other in @agents {
-      if other.place < first.place { not @can_take(id, other) }
-    }
+    @agents.get(chosen) is some(first)
+      and first.can_take(@load(chosen))
+      and every id, other in @agents {
+        if other.place < first.place { not other.can_take(@load(id)) }
+      }
   }
 
-  line = @in_line()
-  line.first_where(entry => @can_take(entry.key, entry.value))?.key
+  (line, loads) = (@in_line(), @loads())
+  line.first_where(entry => entry.value.can_take(loads.get(entry.key) else 0))?.key
 }
 
 pub type Holdup = older_tickets_first | no_agents | all_offline | all_online_are_full
