@@ -138,6 +138,13 @@ def the_largest_rules_judge_the_largest_ticket():
         assert call("GET", f"{path}/history")["events"][0]["rule"]["position"] == 200
 
 
+def a_ticket_that_is_slow_to_judge_is_taken_in():
+    """A body that nearly matches everywhere takes these rules several seconds."""
+    team, _ = add_team("patient", [100])
+    set_rules([" or ".join(['body contains"abababc"'] * 38)] * 199 + ["true"], team)
+    assert submit(body="ab" * 50_000)["team_id"] == team
+
+
 def run_sql(statement):
     subprocess.run(["psql", "-q", os.environ["DATABASE_URL"], "-c", statement], check=True)
 
@@ -214,6 +221,7 @@ def main():
             racing_callers_keep_turns_and_capacities,
             a_history_never_goes_back_in_time,
             the_largest_rules_judge_the_largest_ticket,
+            a_ticket_that_is_slow_to_judge_is_taken_in,
             the_largest_team_fills_up_and_drains,
             the_largest_team_takes_changes_while_it_drains,
         ]:
