@@ -21,18 +21,15 @@ pub Status is Row
 pub data Location is Row { id: Int, status: Status, team_id: Int?, agent_id: Int? }
 pub Location is Json { writes_null = true }
 
-pub fn receive(edit tx: Tx, message: Message) -> Location {
+pub fn receive(edit tx: Tx, verdict: rules.Verdict) -> Location {
   // The ticket is added once, for the team of the rule that was picked, or for triage if none was.
   claim if succeeds { add_ticket.calls.size == 1 }
   claim before add_ticket(_, added, team_id) {
-    added == message and any rules.judge(_, judged) returned verdict {
-      judged == message and team_id == verdict.rule?.team_id
-    }
+    added == verdict.message and team_id == verdict.rule?.team_id
   }
 
-  verdict = rules.judge(edit tx, message)
   rule = verdict.rule else {
-    id = add_ticket(edit tx, message, none)
+    id = add_ticket(edit tx, verdict.message, none)
     history.record(edit tx, id, :matched_no_rule(history.Unmatched {
       rules_version: verdict.version,
     }))
@@ -41,7 +38,7 @@ pub fn receive(edit tx: Tx, message: Message) -> Location {
   }
 
   team = locked_team.lock(edit tx, rule.team_id)
-  id = add_ticket(edit tx, message, team.id)
+  id = add_ticket(edit tx, verdict.message, team.id)
   history.record(edit tx, id, :matched_rule(history.Matched {
     rules_version: verdict.version,
     rule,

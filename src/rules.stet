@@ -39,10 +39,16 @@ fn rules_of(edit tx: Tx, version: Int) -> List<PlacedRule> {
   tx.all<PlacedRule>("select * from {access.rules()} where version = {version} order by position")
 }
 
-// `rule` is the first in that version of the rules that matched, if any did.
-pub data Verdict { version: Int, rule: PlacedRule? }
+// Only `judge` makes one. `rule` is the first in that version of the rules that matched, if any
+// did.
+pub type Verdict {
+  pub readonly message: Message,
+  pub readonly version: Int,
+  pub readonly rule: PlacedRule?,
+}
 
-pub fn judge(edit tx: Tx, message: Message) -> Verdict {
+pub fn judge(request: http.Request, message: Message) -> Verdict {
+  claim if succeeds { result.message == message }
   claim if succeeds {
     last current_version returned latest and latest == result.version
   }
@@ -53,8 +59,15 @@ pub fn judge(edit tx: Tx, message: Message) -> Verdict {
     }
   }
 
-  version = current_version(edit tx)
-  Verdict { version, rule: first_rule(rules_of(edit tx, version), message) }
+  (version, rules) = db.snapshot(tx => {
+    latest = current_version(edit tx)
+    (latest, rules_of(edit tx, latest))
+  })
+
+  prove any rules_of(_, read) returned saved { read == version and saved == rules }
+  rule = request.compute(() => first_rule(rules, message))
+  prove rule == first_rule(rules, message)
+  Verdict { message, version, rule }
 }
 
 fn PlacedRule.parsed(self) -> Condition {

@@ -13,11 +13,12 @@ import ./history
 import ./locked_team
 import ./roster
 import ./routing { Channel, Message }
+import ./rules { Verdict }
 
 pub fn add_routes(edit router: http.Router<Text>) {
   // There's room for the largest ticket with every character escaped, and for the slowest rules.
   router.with(http.Options { max_body: 1 << 20, cpu: 10s }, group => {
-    group.change("POST /tickets", submit)
+    group.change_after("POST /tickets", judge, submit)
   })
 
   router.read("GET /tickets", list_tickets)
@@ -27,8 +28,17 @@ pub fn add_routes(edit router: http.Router<Text>) {
   router.change("POST /tickets/:id/send", send_to_team)
 }
 
-fn submit(_: SignedIn<Text>, edit tx: Tx, message: Message) -> Created<Location> {
-  Created(dispatch.receive(edit tx, message))
+fn judge(
+  _: SignedIn<Text>,
+  take _key: http.CallKey,
+  request: http.Request,
+  message: Message,
+) -> Verdict {
+  rules.judge(request, message)
+}
+
+fn submit(_: SignedIn<Text>, edit tx: Tx, verdict: Verdict) -> Created<Location> {
+  Created(dispatch.receive(edit tx, verdict))
 }
 
 // All of a ticket but its body, which would make a page too large.
