@@ -16,6 +16,14 @@ test "only leads hand out tokens, and a new token ends the last one" {
   })
 }
 
+test "the admin's account isn't issued a token, since that couldn't end ADMIN_TOKEN" {
+  with_server(() => {
+    refused = add_account("lee", "lead").client.post("/accounts/1/token", "")
+    expect refused.status() == 409 and refused.text_at("code") == "token_is_a_setting"
+    expect lead().get("/teams").status() == 200
+  })
+}
+
 test "each role is refused the routes above it" {
   with_server(() => {
     team = scene.only_team()
