@@ -122,5 +122,15 @@ pub Migrations is db.Schema {
         create index event_by_ticket on ticket_event (ticket_id, id)
         """,
     ),
+
+    // ADMIN_TOKEN is the only way to act as the admin, so that changing it ends all such access.
+    db.step(
+      "admin_has_no_stored_token",
+      """
+        update account set token_hash = null where id = 1;
+        alter table account add constraint admin_has_no_stored_token
+          check (id <> 1 or token_hash is null)
+        """,
+    ),
   ]
 }

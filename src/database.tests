@@ -1,5 +1,3 @@
-// A statement with no `order by` may return its rows in any order. In a small test they nearly
-// always come out as they were written, so these tests first store them backwards.
 import keys
 import sql
 import server/scenarios { becomes_true }
@@ -12,6 +10,9 @@ with Keys, keys.KeyChecks = scene.server_keys()
 // Returns one column of a query's rows.
 fn column(query: Sql) -> List<Text> { test_db.rows(query).map(row => row[0] else "null") }
 
+// A statement with no `order by` may return its rows in any order. In a small test they nearly
+// always come out as they were written, so the tests of an order first store them backwards.
+//
 // An index would put the rows in order again, so this drops those that a statement could use.
 fn store_rules_backwards() {
   run_sql("alter table rule drop constraint rule_pkey")
@@ -63,5 +64,13 @@ test "a queue is served from its oldest ticket, and a line from its front, howev
     _ = scene.set_capacity(ann.id, 1)
     expect becomes_true(2s, () => ann.open_tickets() == [1])
     expect scene.line_of(team) == [bo.id, ann.id]
+  })
+}
+
+test "the database refuses a token for the admin, whoever writes it" {
+  with_server(() => {
+    _ = scene.add_account("lee", "lead")
+    run_sql("update account set token_hash = 'secret' where id = 2")
+    expect run_sql("update account set token_hash = 'another' where id = 1") fails _
   })
 }
