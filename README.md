@@ -45,7 +45,7 @@ Every route but `GET /healthz` needs a bearer token. An account's role is `lead`
 | `PATCH /agents/:id` | agent, lead | Sets `is_online`. A lead can also set `capacity` |
 | `DELETE /agents/:id` | lead | Takes an agent out of their team, and returns their open tickets to its queue |
 | `POST /accounts` | lead | Adds an account, with a `name` and a `role` |
-| `POST /accounts/:id/token` | lead | Issues a token, which ends the account's last one |
+| `POST /accounts/:id/token` | lead | Issues a token, which ends the account's last one. Account 1 gets 409, since its only token is `ADMIN_TOKEN` |
 
 An agent's id is their account's, and they can reach only themselves and their own tickets. A list takes `limit`, up to 100, and `after`, which is the last page's `next`. Send an `Idempotency-Key` header with a ticket, so that a retry within a day doesn't add it twice.
 
