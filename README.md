@@ -68,7 +68,7 @@ That proof starts from the rules as they were read, and ends at the call that in
 
 **Proved of the changes that there are today:**
 - A batch of waiting tickets is handed out from its front, until it's done or nobody has room. That the batch has the queue's oldest tickets is only tested.
-- The reason that a team gives for a wait is true of that team.
+- The reason that a team gives for a wait is true of its agents. For "older tickets first", that means someone has room. That older tickets are waiting is only tested.
 - Adding, changing or removing an agent sets just what was asked, and leaves the other agents alone. A team refuses only an agent it already has, a 201st agent, a change to one it doesn't have, a capacity below what's held, or closing a ticket that isn't open. What a route refuses before that is only tested.
 
 The proofs about teams cover a team as it's loaded into memory, and some suppose that it was stored within its capacities. Locking, loading and saving it are only tested. So is passing a request's values to a change, and copying its result to the ticket and its history.
