@@ -39,8 +39,7 @@ fn rules_of(edit tx: Tx, version: Int) -> List<PlacedRule> {
   tx.all<PlacedRule>("select * from {access.rules()} where version = {version} order by position")
 }
 
-// Only `judge` makes one. `rule` is the first in that version of the rules that matched, if any
-// did.
+// Only `judge` makes one. `rule` is the first that matched in that version, if any did.
 pub type Verdict {
   pub readonly message: Message,
   pub readonly version: Int,

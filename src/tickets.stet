@@ -28,6 +28,7 @@ pub fn add_routes(edit router: http.Router<Text>) {
   router.change("POST /tickets/:id/send", send_to_team)
 }
 
+// This runs before `submit`, outside its transaction. A repeat of a request skips both.
 fn judge(
   _: SignedIn<Text>,
   take _key: http.CallKey,
