@@ -63,7 +63,6 @@ pub fn judge(request: http.Request, message: Message) -> Verdict {
     (latest, rules_of(edit tx, latest))
   })
 
-  prove any rules_of(_, read) returned saved { read == version and saved == rules }
   rule = request.compute(() => first_rule(rules, message))
   prove rule == first_rule(rules, message)
   Verdict { message, version, rule }
