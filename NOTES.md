@@ -31,6 +31,7 @@
 - A priority is any whole number that fits in 64 bits, and is 0 if it's left out.
 - A rule is refused when it's saved if it names an unknown field or team, or compares text with a number. So is a `like` on the body, or one whose pattern is a field, since a sender could make those very slow.
 - A ticket is judged by the rules as they were when it arrived. The slowest rules take about 10 s on the largest ticket, and one that isn't judged within 30 s gets 503.
+- If a ticket's request is cut off by a failure, a retry under its key may wait, or get 503, for up to half a minute.
 - A team has up to 200 agents, each with a capacity from 0 to 100. A team with all 20,000 tickets open takes about 0.15 s for each change, one at a time.
 - There can be 200 rules, each with a condition of up to 1,000 characters. A name has up to 100 characters.
 - A ticket's sender has 1 to 320 bytes, its subject up to 1,000 characters and its body up to 100,000 bytes. A larger one, or one with a NUL, is refused.
