@@ -8,19 +8,27 @@ import os
 import re
 import secrets
 import subprocess
+import threading
 import time
 
 TOKEN = secrets.token_hex(16)
 PORTS = [int(os.environ["PORT"]), int(os.environ["PORT"]) + 1]
 
 
-def call(method, path, body=None, server=0):
-    connection = http.client.HTTPConnection("127.0.0.1", PORTS[server % 2], timeout=60)
+def send(method, path, body=None, server=0, key=None):
+    connection = http.client.HTTPConnection("127.0.0.1", PORTS[server % 2], timeout=180)
     headers = {"authorization": f"Bearer {TOKEN}", "content-type": "application/json"}
+    if key is not None:
+        headers["idempotency-key"] = key
     connection.request(method, path, None if body is None else json.dumps(body), headers)
     reply = connection.getresponse()
     text = reply.read()
     connection.close()
+    return reply, text
+
+
+def call(method, path, body=None, server=0):
+    reply, text = send(method, path, body, server)
     assert reply.status in (200, 201, 204), (method, path, reply.status, text)
     return json.loads(text) if text.startswith(b"{") else None
 
@@ -53,14 +61,21 @@ def add_team(name, capacities):
     return team, agents
 
 
-def set_rules(conditions, team):
-    rules = [{"name": "a rule", "condition": each, "team_id": team} for each in conditions]
+def set_rules_by_team(pairs):
+    rules = [{"name": "a rule", "condition": each, "team_id": team} for each, team in pairs]
     call("PUT", "/rules", {"version": call("GET", "/rules")["version"], "rules": rules})
 
 
+def set_rules(conditions, team):
+    set_rules_by_team([(each, team) for each in conditions])
+
+
+def mail(subject, body=""):
+    return {"channel": "mail", "sender": "kim@example.com", "subject": subject, "body": body}
+
+
 def submit(server=0, subject="Help", body=""):
-    ticket = {"channel": "mail", "sender": "kim@example.com", "subject": subject, "body": body}
-    return call("POST", "/tickets", ticket, server)
+    return call("POST", "/tickets", mail(subject, body), server)
 
 
 def tickets(team, status):
@@ -149,16 +164,21 @@ def run_sql(statement):
     subprocess.run(["psql", "-q", os.environ["DATABASE_URL"], "-c", statement], check=True)
 
 
-def add_largest_team(name, room):
+def add_full_team(name, size, capacity, room=0):
     """Only its last agent has room. Sending the other tickets one by one would take many minutes."""
-    team, agents = add_team(name, [100] * 200)
+    team, agents = add_team(name, [capacity] * size)
     run_sql(f"""
         with added as (
           insert into ticket (channel, sender, subject, body, priority, status, team_id, agent_id)
-          select 'mail', 'kim', '', '', 0, 'open', team_id, id from agent, generate_series(1, 100) n
+          select 'mail', 'kim', '', '', 0, 'open', team_id, id
+          from agent, generate_series(1, {capacity}) n
           where team_id = {team} and (id <> {agents[-1]} or n > {room}) returning *)
         insert into assignment select id, team_id, agent_id from added""")
     return team, agents
+
+
+def add_largest_team(name, room):
+    return add_full_team(name, 200, 100, room)
 
 
 def add_backlog(team, size):
@@ -206,6 +226,41 @@ def the_largest_team_takes_changes_while_it_drains():
     assert call("GET", f"/tickets/{in_triage}")["agent_id"] == agents[-1]
 
 
+def burst_beside_another_team(busy, subjects):
+    """Returns the burst's replies. Each ticket's subject is also its key."""
+    quiet, _ = add_team(f"beside {busy}", [100] * 2)
+    set_rules_by_team([('subject = "Quiet"', quiet), ("true", busy)])
+    start = threading.Barrier(len(subjects) + 1)
+
+    def send_with_the_rest(subject):
+        start.wait()
+        return send("POST", "/tickets", mail(subject), key=subject)[0]
+
+    slowest = 0
+    with concurrent.futures.ThreadPoolExecutor(len(subjects)) as pool:
+        burst = [pool.submit(send_with_the_rest, subject) for subject in subjects]
+        start.wait()
+        while not all(each.done() for each in burst):
+            began = time.monotonic()
+            assert submit(subject="Quiet")["team_id"] == quiet
+            slowest = max(slowest, time.monotonic() - began)
+            time.sleep(0.05)
+
+    print(f"beside a burst of {len(subjects)}, a ticket took up to {slowest:.2f} s", flush=True)
+    assert slowest < 1
+    return [each.result() for each in burst]
+
+
+def check_honest_burst(busy):
+    subjects = [f"{busy}-{n}" for n in range(300)]
+    assert [reply.status for reply in burst_beside_another_team(busy, subjects)] == [201] * 300
+    assert sorted(each["subject"] for each in tickets(busy, "waiting")) == sorted(subjects)
+
+
+def a_burst_is_taken_in_and_holds_up_no_other_team():
+    check_honest_burst(add_full_team("flooded", 100, 50)[0])
+
+
 def main():
     servers = [
         subprocess.Popen(
@@ -224,6 +279,7 @@ def main():
             a_ticket_that_is_slow_to_judge_is_taken_in,
             the_largest_team_fills_up_and_drains,
             the_largest_team_takes_changes_while_it_drains,
+            a_burst_is_taken_in_and_holds_up_no_other_team,
         ]:
             began = time.monotonic()
             check()
