@@ -6,7 +6,6 @@
 - **What if a lead lowers a capacity below what the agent holds?** It's refused. The lead can set the agent offline until they've closed enough.
 - **Does priority order a queue?** No. Only rules read it, and a queue is served oldest ticket first.
 - **How does a ticket leave triage?** A lead sends it to a team. New rules apply only to tickets that arrive later.
-- **May a burst of tickets for one team delay the others?** Today it does, since each request holds one of the shared database connections while it waits for its team. 300 at once for a team with 1,000 open tickets delay another team's by about 2 s. With 20,000 open it's up to 30 s, and many of the burst get 503 and have to be sent again. The alternative is to limit each team's share, or each account's rate, which needs a figure for the largest honest burst.
 - **Should a rule that can never match be refused?** Today `channel = "email"`, `channel = "Mail"` and `subject = null` are saved, and the tickets that they were meant for go on to later rules or to triage.
 - **Should case be ignored beyond ASCII?** Today `subject contains "rückerstattung"` misses "RÜCKERSTATTUNG", so a lead has to list both.
 - **How is a lead's access ended?** Today, by issuing them a token and throwing it away. But a lead can add accounts and issue tokens for others, and no route lists accounts, so one who planned for it can keep a way in.
@@ -19,6 +18,7 @@
 5. A ticket doesn't stay waiting while someone in its team could take it, and a newer ticket doesn't overtake it.
 6. A lead can see why each ticket went where it did.
 7. An agent sees and closes only their own tickets, and only leads change teams and rules.
+8. A burst of up to 300 tickets for one team is all taken in, and meanwhile other teams' tickets are answered within a second.
 
 ## Other rules that a user would notice
 - An account is in at most one team. A lead's account can join one, and an intake account can't.
@@ -31,7 +31,7 @@
 - A priority is any whole number that fits in 64 bits, and is 0 if it's left out.
 - A rule is refused when it's saved if it names an unknown field or team, or compares text with a number. So is a `like` on the body, or one whose pattern is a field, since a sender could make those very slow.
 - A ticket is judged by the rules as they were when it arrived. The slowest rules take about 10 s on the largest ticket, and one that isn't judged within 30 s gets 503.
-- If a ticket's request is cut off by a failure, a retry under its key may wait, or get 503, for up to half a minute.
+- Each copy of the server lets 300 tickets wait for one team, for up to two minutes. A ticket past either limit gets 503 with `Retry-After`. Other changes to the team don't wait behind them.
 - A team has up to 200 agents, each with a capacity from 0 to 100. A team with all 20,000 tickets open takes about 0.15 s for each change, one at a time.
 - There can be 200 rules, each with a condition of up to 1,000 characters. A name has up to 100 characters.
 - A ticket's sender has 1 to 320 bytes, its subject up to 1,000 characters and its body up to 100,000 bytes. A larger one, or one with a NUL, is refused.

@@ -47,7 +47,7 @@ Every route but `GET /healthz` needs a bearer token. An account's role is `lead`
 | `POST /accounts` | lead | Adds an account, with a `name` and a `role` |
 | `POST /accounts/:id/token` | lead | Issues a token, which ends the account's last one. Account 1 gets 409, since its only token is `ADMIN_TOKEN` |
 
-An agent's id is their account's, and they can reach only themselves and their own tickets. A list takes `limit`, up to 100, and `after`, which is the last page's `next`. Send an `Idempotency-Key` header with a ticket, so that a retry within a day doesn't add it twice.
+An agent's id is their account's, and they can reach only themselves and their own tickets. A list takes `limit`, up to 100, and `after`, which is the last page's `next`. Send an `Idempotency-Key` header with a ticket, so that a retry within a day doesn't add it twice. A team takes in a burst of 300 tickets without holding up the others. In a larger burst, its tickets may get 503 with `Retry-After`.
 
 A condition is about `channel`, `sender`, `subject`, `body` and `priority`. It can use `=`, `!=`, `<`, `<=`, `>`, `>=`, `in (…)`, `contains`, `starts_with` and `like`, joined by `and`, `or` and `not`. Text goes in quotes, and `true` matches every ticket. `contains`, `starts_with` and `like` ignore the case of ASCII letters, and the others don't.
 
@@ -78,6 +78,7 @@ The proofs about teams cover a team as it's loaded into memory, and some suppose
 **Only tested:**
 - Queues drain, oldest ticket first, even after a crash or a lost reply. The simulation tries a sample of the possible faults.
 - A history has every move once, in order, with the right rule, version, reason and account. Nothing makes a new route record its moves.
+- A burst for one team is taken in once, and doesn't hold up another team.
 - Who may see and change what, and that no reply to another agent or an intake account depends on what a ticket says. Ids count up, so the number of tickets isn't secret.
 
-The tests compare tickets, lines and histories with a plain model over random steps, and run the ordered queries on rows that are stored backwards. test/two_servers.py races two real copies, checks the histories that they leave, and tries the largest rules, ticket and team.
+The tests compare tickets, lines and histories with a plain model over random steps, and run the ordered queries on rows that are stored backwards. test/two_servers.py races two real copies, checks the histories that they leave, and tries bursts and the largest rules, ticket and team. slow/largest_burst.py, which is run by hand, sends a burst to the largest team.

@@ -11,5 +11,8 @@ limits src/main.stet
   only src/history may use src/access.events_to_record
   only src/locked_team may use src/access.teams_to_lock
 
+  // Each of these limits how many connections wait for one team.
+  only src/team_routes, src/dispatch may use src/locked_team.wait_for_lock
+
   // db_group.key counts as unchecked, since it can name any team's rows.
   only src/locked_team may use db.unchecked

@@ -3,16 +3,16 @@ import error
 import json { Json }
 import server/db { Tx }
 import server/http { Created }
-import server/verbs { Verbs }
 import ./access { AgentOrLead, Lead, Role }
 import ./dispatch
 import ./locked_team { LockedTeam }
 import ./roster { Capacity, Roster }
+import ./team_routes
 
 pub fn add_routes(edit router: http.Router<Text>) {
-  router.change("POST /teams/:team_id/agents", add_agent)
-  router.change("PATCH /agents/:id", change_agent)
-  router.change("DELETE /agents/:id", remove_agent)
+  team_routes.change(edit router, "POST /teams/:team_id/agents", add_agent)
+  team_routes.change(edit router, "PATCH /agents/:id", change_agent)
+  team_routes.change(edit router, "DELETE /agents/:id", remove_agent)
 }
 
 data AgentState is Json { id: Int, team_id: Int, capacity: Int, is_online: Bool, open_tickets: Int }

@@ -184,7 +184,7 @@ pub fn run_drains() {
 fn drain(owner: Str) {
   team_id = owner.to_int() else panic("a drain's owner is a team's id")
   db.transaction(tx => {
-    team = locked_team.lock(edit tx, team_id)
+    team = locked_team.wait_for_lock(edit tx, team_id)
     _ = serve_queue(edit tx, team)
   })
 }

@@ -131,15 +131,7 @@ test "whatever fails, a ticket is taken in once, and a close is followed by its 
     // Either call may have been cut off, so the clients send them again.
     expect closer.post("/tickets/1/close", "").status() == 200
     expect becomes_true(2m, () => ann.open_tickets() == [2])
-
-    // A request that lost the database holds its key for a while, and a retry is told to come back.
-    var retry = gateway.post("/tickets", scene.mail("Help"))
-    if retry.status() == 503 {
-      wait(30s)
-      retry = gateway.post("/tickets", scene.mail("Help"))
-    }
-
-    expect retry.status() == 201
+    expect gateway.post("/tickets", scene.mail("Help")).status() == 201
     expect ticket_ids(lead(), "status=waiting").size == 1 and ticket_ids(lead()).size == 3
 
     // One query, since a longer run means that fewer faults are tried.

@@ -11,11 +11,26 @@ import ./turns
 // before writing any of its tickets, so that no two transactions wait for each other.
 pub type LockedTeam { pub readonly id: Int }
 
-// Fails with 404 if there's no such team. db_group has a lock of its own, but takes it too late to
-// cover a read of the queue.
+// Another transaction has the team's lock. The router's own verbs don't take a handler that can
+// fail with this, so a route that locks a team has to be added by team_routes.stet.
+pub data Busy { team_id: Int }
+
+// Fails with 404 if there's no such team, and never waits. db_group has a lock of its own, but
+// takes it too late to cover a read of the queue.
 pub fn lock(edit tx: Tx, id: Int) -> LockedTeam {
   claim if succeeds { result.id == id }
 
+  teams = access.teams_to_lock()
+  if tx.one<Int>("select id from {teams} where id = {id} for no key update skip locked") is none {
+    _ = error.found(tx.one<Int>("select id from {teams} where id = {id}"))
+    fail Busy { team_id: id }
+  }
+
+  LockedTeam { id }
+}
+
+// This holds a connection while it waits, so limit how many callers do that for one team.
+pub fn wait_for_lock(edit tx: Tx, id: Int) -> LockedTeam {
   teams = access.teams_to_lock()
   _ = error.found(tx.one<Int>("select id from {teams} where id = {id} for no key update"))
   LockedTeam { id }

@@ -81,3 +81,59 @@ test "requests that wait for one team hold up no other, and each is answered in 
       == [change.first] + List.filled(19, change.again)
   })
 }
+
+fn submit_under_key(number: Int) -> Reply {
+  lead()
+    .with_header("idempotency-key", "mail-{number}")
+    .with_timeout(5m)
+    .post("/tickets", scene.mail("Help {number}"))
+}
+
+fn invites_retry(reply: Reply) -> Bool {
+  reply.status() == 503 and reply.header("retry-after") != ""
+}
+
+// Returns how many tickets the team has, and how many of those are different.
+fn count_tickets(team_id: Int) -> (Int, Int) {
+  subjects = test_db.rows("select subject from ticket where team_id = {team_id}")
+  (subjects.size, Set.of(subjects.map(row => row[0] else "")).size)
+}
+
+test "300 tickets can wait for a team, and the rest of a burst are added once when they're retried" {
+  set_time_limit(2m)
+  with_server(() => {
+    busy = add_busy_and_quiet_teams()
+    replies = burst_at_locked_team(busy, 310, submit_under_key, expect_prompt_answer)
+    expect replies.count(reply => reply.status() == 201) == 300
+    expect replies.count(reply => invites_retry(reply)) == 10
+    expect count_tickets(busy) == (300, 300)
+
+    for number in 0..310 { expect submit_under_key(number).status() == 201 }
+    expect count_tickets(busy) == (310, 310)
+  })
+}
+
+test "a ticket that is sent again is answered at once, and added once if the first still waits" {
+  with_server(() => {
+    busy = add_busy_and_quiet_teams()
+    first = submit_under_key(1)
+    twins = burst_at_locked_team(
+      busy,
+      3,
+      _ => submit_under_key(2),
+      () => { expect submit_under_key(1).body == first.body },
+    )
+
+    expect twins.all(reply => reply.status() == 201 and reply.body == twins[0].body)
+    expect count_tickets(busy) == (2, 2)
+  })
+}
+
+test "if a team stays locked, its tickets are told to come back" {
+  with_server(() => {
+    busy = add_busy_and_quiet_teams()
+    replies = burst_at_locked_team(busy, 8, submit_under_key, () => wait(3m))
+    expect replies.all(reply => invites_retry(reply))
+    expect submit_under_key(0).status() == 201 and count_tickets(busy) == (1, 1)
+  })
+}

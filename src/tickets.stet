@@ -14,28 +14,19 @@ import ./locked_team
 import ./roster
 import ./routing { Channel, Message }
 import ./rules { Verdict }
+import ./team_routes
 
 pub fn add_routes(edit router: http.Router<Text>) {
   // There's room for the largest ticket with every character escaped, and for the slowest rules.
   router.with(http.Options { max_body: 1 << 20, cpu: 10s }, group => {
-    group.change_after("POST /tickets", judge, submit)
+    team_routes.intake(edit group, "POST /tickets", rules.judge, submit)
   })
 
   router.read("GET /tickets", list_tickets)
   router.read("GET /tickets/:id", show_ticket)
   router.query("GET /tickets/:id/history", show_history)
-  router.change("POST /tickets/:id/close", close)
-  router.change("POST /tickets/:id/send", send_to_team)
-}
-
-// This runs before `submit`, outside its transaction. A repeat of a request skips both.
-fn judge(
-  _: SignedIn<Text>,
-  take _key: http.CallKey,
-  request: http.Request,
-  message: Message,
-) -> Verdict {
-  rules.judge(request, message)
+  team_routes.change(edit router, "POST /tickets/:id/close", close)
+  team_routes.change(edit router, "POST /tickets/:id/send", send_to_team)
 }
 
 fn submit(_: SignedIn<Text>, edit tx: Tx, verdict: Verdict) -> Created<Location> {

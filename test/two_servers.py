@@ -261,7 +261,18 @@ def a_burst_is_taken_in_and_holds_up_no_other_team():
     check_honest_burst(add_full_team("flooded", 100, 50)[0])
 
 
-def main():
+def a_larger_burst_is_taken_in_once_by_retrying():
+    busy, _ = add_full_team("swamped", 20, 50)
+    subjects = [f"{busy}-{n}" for n in range(600)]
+    for reply in burst_beside_another_team(busy, subjects):
+        assert reply.status == 201 or (reply.status == 503 and reply.getheader("retry-after"))
+
+    retries = at_once(lambda each: send("POST", "/tickets", mail(each), key=each)[0], subjects)
+    assert all(reply.status == 201 for reply in retries)
+    assert sorted(each["subject"] for each in tickets(busy, "waiting")) == sorted(subjects)
+
+
+def run(checks):
     servers = [
         subprocess.Popen(
             [os.environ["PROGRAM"]],
@@ -272,15 +283,7 @@ def main():
     ]
     try:
         eventually(lambda: is_up(0) and is_up(1))
-        for check in [
-            racing_callers_keep_turns_and_capacities,
-            a_history_never_goes_back_in_time,
-            the_largest_rules_judge_the_largest_ticket,
-            a_ticket_that_is_slow_to_judge_is_taken_in,
-            the_largest_team_fills_up_and_drains,
-            the_largest_team_takes_changes_while_it_drains,
-            a_burst_is_taken_in_and_holds_up_no_other_team,
-        ]:
+        for check in checks:
             began = time.monotonic()
             check()
             print(f"{check.__name__}: {time.monotonic() - began:.1f} s", flush=True)
@@ -291,4 +294,13 @@ def main():
 
 
 if __name__ == "__main__":
-    main()
+    run([
+        racing_callers_keep_turns_and_capacities,
+        a_history_never_goes_back_in_time,
+        the_largest_rules_judge_the_largest_ticket,
+        a_ticket_that_is_slow_to_judge_is_taken_in,
+        the_largest_team_fills_up_and_drains,
+        the_largest_team_takes_changes_while_it_drains,
+        a_burst_is_taken_in_and_holds_up_no_other_team,
+        a_larger_burst_is_taken_in_once_by_retrying,
+    ])
