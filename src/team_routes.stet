@@ -109,9 +109,12 @@ fn wait_in<E>(line: slots.Limit, team_id: Int, f: fn() -> Response fails E) -> R
     slots.run_when_free("{line.name} {team_id}", () => 1, longest_wait, f)
   })
 
-  some(some(response)) = served
-    else fail error.with_retry_after(error.unavailable("the team is busy", code: "team_busy"), 5s)
+  some(some(response)) = served else fail too_busy()
   response
+}
+
+pub fn too_busy() -> error.Error {
+  error.with_retry_after(error.unavailable("too many requests are waiting", code: "busy"), 5s)
 }
 
 // One transaction, or the first reply if the request's key has been used.

@@ -6,6 +6,7 @@ import sql { Row }
 import server/db { Page, Tx }
 import server/http { Created, SignedIn }
 import server/owned
+import server/slots
 import server/verbs { Verbs }
 import ./access { AgentOrLead, Lead }
 import ./dispatch { Location, Status }
@@ -19,7 +20,7 @@ import ./team_routes
 pub fn add_routes(edit router: http.Router<Text>) {
   // There's room for the largest ticket with every character escaped, and for the slowest rules.
   router.with(http.Options { max_body: 1 << 20, cpu: 10s }, group => {
-    team_routes.intake(edit group, "POST /tickets", rules.judge, submit)
+    team_routes.intake(edit group, "POST /tickets", judge, submit)
   })
 
   router.read("GET /tickets", list_tickets)
@@ -27,6 +28,15 @@ pub fn add_routes(edit router: http.Router<Text>) {
   router.query("GET /tickets/:id/history", show_history)
   team_routes.change(edit router, "POST /tickets/:id/close", close)
   team_routes.change(edit router, "POST /tickets/:id/send", send_to_team)
+}
+
+// A burst is judged a few tickets at a time, since the helper threads refuse work when too much is
+// waiting. Its team isn't known yet, so there's a line for each power of ten in a ticket's size,
+// which keeps small tickets from waiting behind slow ones.
+fn judge(request: http.Request, message: Message) -> Verdict {
+  digits = "{message.subject.size + message.body.size}".size
+  slots.run_when_free("judging {digits}", () => 4, forever, () => rules.judge(request, message))
+    else fail team_routes.too_busy()
 }
 
 fn submit(_: SignedIn<Text>, edit tx: Tx, verdict: Verdict) -> Created<Location> {

@@ -226,15 +226,16 @@ def the_largest_team_takes_changes_while_it_drains():
     assert call("GET", f"/tickets/{in_triage}")["agent_id"] == agents[-1]
 
 
-def burst_beside_another_team(busy, subjects):
+def burst_beside_another_team(busy, subjects, body="", conditions=()):
     """Returns the burst's replies. Each ticket's subject is also its key."""
     quiet, _ = add_team(f"beside {busy}", [100] * 2)
-    set_rules_by_team([('subject = "Quiet"', quiet), ("true", busy)])
+    for_busy = [(each, busy) for each in [*conditions, "true"]]
+    set_rules_by_team([('subject = "Quiet"', quiet), *for_busy])
     start = threading.Barrier(len(subjects) + 1)
 
     def send_with_the_rest(subject):
         start.wait()
-        return send("POST", "/tickets", mail(subject), key=subject)[0]
+        return send("POST", "/tickets", mail(subject, body), key=subject)[0]
 
     slowest = 0
     with concurrent.futures.ThreadPoolExecutor(len(subjects)) as pool:
@@ -251,14 +252,20 @@ def burst_beside_another_team(busy, subjects):
     return [each.result() for each in burst]
 
 
-def check_honest_burst(busy):
+def check_honest_burst(busy, body="", conditions=()):
     subjects = [f"{busy}-{n}" for n in range(300)]
-    assert [reply.status for reply in burst_beside_another_team(busy, subjects)] == [201] * 300
+    replies = burst_beside_another_team(busy, subjects, body, conditions)
+    assert [reply.status for reply in replies] == [201] * 300
     assert sorted(each["subject"] for each in tickets(busy, "waiting")) == sorted(subjects)
 
 
 def a_burst_is_taken_in_and_holds_up_no_other_team():
     check_honest_burst(add_full_team("flooded", 100, 50)[0])
+
+
+def a_burst_that_is_slow_to_judge_holds_up_no_small_ticket():
+    keywords = " or ".join(f'body contains "keyword {n}"' for n in range(33))
+    check_honest_burst(add_team("verbose", [0])[0], "some text " * 10_000, [keywords] * 198)
 
 
 def a_larger_burst_is_taken_in_once_by_retrying():
@@ -302,5 +309,6 @@ if __name__ == "__main__":
         the_largest_team_fills_up_and_drains,
         the_largest_team_takes_changes_while_it_drains,
         a_burst_is_taken_in_and_holds_up_no_other_team,
+        a_burst_that_is_slow_to_judge_holds_up_no_small_ticket,
         a_larger_burst_is_taken_in_once_by_retrying,
     ])
