@@ -69,3 +69,23 @@ test "a ticket keeps the priority that it was routed by, and is listed under its
     expect ticket_ids(agents[0].client, "agent_id={agents[1].id}").is_empty()
   })
 }
+
+test "a search ignores capitals outside ASCII, and the ticket is stored as it was sent" {
+  with_server(() => {
+    billing = add_team("billing")
+    _ = set_rules([
+      (`subject contains "возврат"`, billing),
+      (`subject like "%rückerstattung"`, billing),
+    ])
+
+    for at, subject in ["ВОЗВРАТ денег", "Bitte RÜCKERSTATTUNG"] {
+      expect scene.submit(subject).text_at("status") == "waiting"
+      expect lead().get("/tickets/{at + 1}/history").int_at("events.0.rule.position") == at + 1
+      expect lead().get("/tickets/{at + 1}").text_at("subject") == subject
+    }
+
+    expect scene.submit("Bitte Ruckerstattung").text_at("status") == "triage"
+    _ = set_rules([(`subject = "возврат"`, billing)])
+    expect scene.submit("Возврат").text_at("status") == "triage"
+  })
+}
