@@ -91,3 +91,54 @@ test "a condition that is accepted has an answer for any message" (message: Mess
     }
   }
 }
+
+// Each row is one letter in all of its cases, some of which differ in their size in bytes.
+const letters: [[Str]] = [
+  ["k", "K", "\u{212A}"],
+  ["s", "S", "ſ"],
+  ["ß", "ẞ"],
+  ["u", "U"],
+  ["ü", "Ü"],
+  ["i", "I"],
+  ["ı"],
+  ["İ"],
+  ["в", "В"],
+  ["σ", "Σ", "ς"],
+  ["ⱥ", "Ⱥ"],
+  ["𐐨", "𐐀"],
+]
+
+// Returns whether the comparison is true when its sides are fields, quoted texts or one of each.
+fn holds(left: Str, operator: Str, right: Str) -> Bool {
+  message = Message { channel: :mail, sender: left, subject: left, body: right }
+  plain = route(["\"{left}\" {operator} \"{right}\""], message) is not none
+  for first in ["sender", "subject", "\"{left}\""] {
+    for second in ["body", "\"{right}\""] {
+      if operator == "like" and second == "body" { continue }
+      comparison = "{first} {operator} {second}"
+      rules = ["not (true and {comparison})", "false or {comparison}"]
+      expect route(rules, message) == some(if plain { 1 } else { 0 })
+    }
+  }
+
+  plain
+}
+
+test "a search takes a letter in any of its cases, and the other comparisons are exact" {
+  for row, spellings in letters {
+    for other_row, others in letters {
+      for one in spellings {
+        for other in others {
+          expect holds("<{one}>", "contains", other) == (row == other_row)
+          expect holds("{one}>", "starts_with", other) == (row == other_row)
+          expect holds("{other}{one}>", "like", "_{other}%") == (row == other_row)
+          expect holds(one, "=", other) == (one == other)
+          expect holds(one, "<", other) == (one < other)
+          expect (route(["subject in (\"{other}\")"], mail(one)) is not none) == (one == other)
+        }
+      }
+    }
+  }
+
+  expect not holds("Straße", "contains", "ss") and not holds("STRASSE", "contains", "ß")
+}
