@@ -3,6 +3,7 @@ import error
 import filters { Filter }
 import json { Json }
 import sql { Row }
+import unicode
 
 pub type Channel = mail | web
 pub Channel is Json
@@ -22,7 +23,7 @@ pub data Message is Json, Row {
   priority: Int = 0,
 }
 
-pub fn Message.fields(self) -> filters.Record {
+fn Message.fields_as_sent(self) -> filters.Record {
   Map.of_pairs([
     ("channel", :text(@channel.name)),
     ("sender", :text(@sender)),
@@ -32,6 +33,18 @@ pub fn Message.fields(self) -> filters.Record {
   ])
 }
 
+// Each text also has a copy with its case folded, so that it's folded once for all of the rules.
+pub fn Message.fields(self) -> filters.Record {
+  var fields = @fields_as_sent()
+  for name, value in @fields_as_sent() {
+    if value is :text(text) { fields[folded_name(name)] = :text(unicode.fold_simple(text)) }
+  }
+
+  fields
+}
+
+fn folded_name(field: Str) -> Text { "folded {field}" }
+
 // A filter that is true or false of every message.
 pub type Condition { filter: Filter }
 
@@ -39,8 +52,29 @@ pub type Condition { filter: Filter }
 pub fn Condition.parse(text: Str) -> Condition {
   filter = filters.parse(text)
   if filter.paths() is none { fail error.bad_request("the condition is nested too deeply") }
-  check_parts(filter, Message { channel: :mail, sender: "anyone", subject: "" }.fields())
-  Condition { filter }
+  check_parts(filter, Message { channel: :mail, sender: "anyone", subject: "" }.fields_as_sent())
+  Condition { filter: with_folded_searches(filter) }
+}
+
+// The library's searches ignore only the case of ASCII letters, so they're given folded texts.
+fn with_folded_searches(filter: Filter) -> Filter {
+  match filter {
+    :all_of(parts) => :all_of(parts.map(with_folded_searches))
+    :any_of(parts) => :any_of(parts.map(with_folded_searches))
+    :none_of(parts) => :none_of(parts.map(with_folded_searches))
+    :compare(left, comparison, right) if comparison is :contains | :starts_with | :like => {
+      :compare(folded(left), comparison, folded(right))
+    }
+    else => filter
+  }
+}
+
+fn folded(operand: filters.Operand) -> filters.Operand {
+  match operand {
+    :field(name) => :field(filters.Name { text: folded_name(name.text) })
+    :value(:text(text)) => :value(:text(unicode.fold_simple(text)))
+    :value(_) => operand
+  }
 }
 
 // An `and` or an `or` stops at the first part that decides it, so trying the whole filter on a

@@ -52,6 +52,7 @@ test "a mistake is refused, even in a part that most tickets wouldn't reach" {
     "colour = null",
     `customer.plan = "gold"`,
     "^priority = 1",
+    "`folded subject` = \"help\"",
   )
 
   expect Condition.parse(each("", "true or ", "false and ") + mistake) fails error.Error {
