@@ -54,3 +54,48 @@ test "each version of the rules names the lead who saved it" {
     expect lead().get("/rules/2").int_at("saved_by") == 1
   })
 }
+
+test "a rule with a mistyped channel or a null is refused" {
+  with_server(() => {
+    team = add_team("billing")
+    for condition in [
+      `channel = "email"`,
+      `"Mail" != channel`,
+      `true or channel in ("mail", "chat")`,
+      "subject != null",
+    ] {
+      refused = set_rules([("true", team), (condition, team)])
+      expect refused.status() == 400 and refused.text_at("field") == "rules[1].condition"
+      expect lead().get("/rules").int_at("version") == 0
+    }
+
+    refused = set_rules([(`channel = "email"`, team)])
+    expect refused.contains(`"mail"`) and refused.contains(`"web"`)
+
+    for condition in [
+      `channel in ("mail", "web")`,
+      `channel contains "MAIL"`,
+      `subject = "email"`,
+    ] {
+      expect set_rules([("true", team), (condition, team)]).status() == 200
+    }
+  })
+}
+
+test "such rules that were saved earlier are still shown and tried" {
+  with_server(() => {
+    (_, tech) = (add_team("billing"), add_team("tech"))
+    scene.run_sql("insert into rule_list (version, saved_by) values (1, 1)")
+    scene.run_sql("""
+      insert into rule (version, position, name, condition, team_id) values
+        (1, 1, 'mail', 'channel = "email"', 1),
+        (1, 2, 'blank', 'subject = null', 1),
+        (1, 3, 'the rest', 'true', 2)
+      """)
+
+    expect lead().get("/rules").int_at("rules.size") == 3
+    taken = scene.submit()
+    expect taken.status() == 201 and taken.int_at("team_id") == tech
+    expect lead().get("/tickets/1/history").int_at("events.0.rule.position") == 3
+  })
+}
