@@ -99,3 +99,48 @@ test "such rules that were saved earlier are still shown and tried" {
     expect lead().get("/tickets/1/history").int_at("events.0.rule.position") == 3
   })
 }
+
+const texts: [Str] = ["mail", "web", "Mail", "email", "", "null"]
+
+// Returns comparisons of every kind, each with whether a lead may save it.
+fn comparisons() -> List<(Text, Bool)> {
+  var found: List<(Text, Bool)> = [("channel = subject", true), ("channel in ()", true)]
+  for field in ["channel", "subject"] {
+    for text in texts {
+      is_possible = field != "channel" or text == "mail" or text == "web"
+      for operator in ["=", "!=", "<", ">=", "contains", "starts_with"] {
+        is_allowed = is_possible or (operator != "=" and operator != "!=")
+        found.push(("{field} {operator} '{text}'", is_allowed))
+        found.push(("'{text}' {operator} {field}", is_allowed))
+      }
+
+      found.push(("{field} like '{text}'", true))
+      found.push(("{field} in ('{text}', 'web')", is_possible))
+      found.push(("{field} not in ('mail', '{text}')", is_possible))
+    }
+  }
+
+  for other in ["channel", "body", "priority", "3", "'mail'"] {
+    for operator in ["=", "!=", "<"] {
+      found.push(("{other} {operator} null", false))
+      found.push(("null {operator} {other}", false))
+    }
+
+    found.push(("{other} in (null)", false))
+  }
+
+  found
+}
+
+test "a rule is refused for an unknown channel or a null wherever it stands, and for no other text" {
+  set_time_limit(2m)
+  shape = each("#", "not #", "true or #", "false and (priority = 1 or not (# and true))")
+  with_server(() => {
+    team = add_team("billing")
+    for (comparison, is_allowed) in comparisons() {
+      condition = shape.replace("#", comparison)
+      expect (condition, set_rules([(condition, team)]).status())
+        == (condition, if is_allowed { 200 } else { 400 })
+    }
+  })
+}
