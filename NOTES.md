@@ -6,7 +6,6 @@
 - **What if a lead lowers a capacity below what the agent holds?** It's refused. The lead can set the agent offline until they've closed enough.
 - **Does priority order a queue?** No. Only rules read it, and a queue is served oldest ticket first.
 - **How does a ticket leave triage?** A lead sends it to a team. New rules apply only to tickets that arrive later.
-- **Should a rule that can never match be refused?** Today `channel = "email"`, `channel = "Mail"` and `subject = null` are saved, and the tickets that they were meant for go on to later rules or to triage.
 - **How is a lead's access ended?** Today, by issuing them a token and throwing it away. But a lead can add accounts and issue tokens for others, and no route lists accounts, so one who planned for it can keep a way in.
 
 ## Rules that must always hold

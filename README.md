@@ -53,6 +53,8 @@ A condition is about `channel`, `sender`, `subject`, `body` and `priority`. It c
 
     sender like "%@example.com" and not (channel = "web" or priority in (0, 1))
 
+Saving gets 400 if any part of a condition compares `channel` by `=`, `!=` or `in` with a text other than "mail" or "web", or compares anything with `null`. No other kind of rule that can't match is looked for, so `priority > 3 and priority < 2` is saved. Rules of those two kinds that were saved earlier are still shown and tried, and have to be corrected before the list is saved again.
+
 ## What's proved, and what's tested
 **Proved about routing:**
 - A new ticket is added for the team of the first rule that matches it, or for triage if none does. "First" goes by the rules' positions, whatever order the database returns them in.

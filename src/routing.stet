@@ -127,6 +127,35 @@ fn check_types(comparison: Filter, sample: filters.Record) {
   }
 }
 
+// Fails with 400 unless a lead may save this condition. It asks for more than `parse`, which has to
+// go on accepting every rule that was ever saved.
+pub fn check_new_condition(text: Str) { check_mistakes(Condition.parse(text).filter) }
+
+fn check_mistakes(filter: Filter) {
+  match filter {
+    :all_of(parts) | :any_of(parts) | :none_of(parts) => {
+      for part in parts { check_mistakes(part) }
+    }
+    :compare(operand, :equal, :value(value)) | :compare(:value(value), :equal, operand) => {
+      check_channel(operand, value)
+    }
+    :one_of(operand, values) => for value in values { check_channel(operand, value) }
+
+    // `parse` refuses a null anywhere but after = or !=.
+    :is_null(_) => fail error.bad_request("no field is ever null")
+    :compare(_, _, _) | :exists(_, _) => {}
+  }
+}
+
+fn check_channel(operand: filters.Operand, value: filters.Value) {
+  if operand is :field(name)
+      and name.text == "channel"
+      and value is :text(text)
+      and Channel.from_name(text) is none {
+    fail error.bad_request(`a channel is "mail" or "web"`)
+  }
+}
+
 pub fn Condition.matches(self, fields: filters.Record) -> Bool {
   @filter.matches(fields) else panic("a condition that was accepted fits every message")
 }

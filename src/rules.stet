@@ -139,7 +139,7 @@ fn check_rules(lead: Lead, edit tx: Tx, rules: [Rule]) {
   named = rules.map(rule => rule.team_id)
   known = tx.all<Int>("select id from {access.teams(lead)} where id = any({named})")
   for at, rule in rules {
-    _ = Condition.parse(rule.condition) catch e {
+    routing.check_new_condition(rule.condition) catch e {
       fail error.with_field(e, "rules[{at}].condition")
     }
 
