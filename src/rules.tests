@@ -1,6 +1,7 @@
+import json
 import keys
 import tasks
-import server/scenarios
+import server/scenarios { Reply }
 import ./scene { add_team, lead, set_rules, with_server }
 
 with scenarios
@@ -142,5 +143,54 @@ test "a rule is refused for an unknown channel or a null wherever it stands, and
       expect (condition, set_rules([(condition, team)]).status())
         == (condition, if is_allowed { 200 } else { 400 })
     }
+  })
+}
+
+fn rule_named(name: Str, position: Int? = none) -> Text {
+  var rule = json.object()
+  if position is some(given) { rule = rule.put("position", given) }
+  rule.put("name", name).put("condition", "true").put("team_id", 1).finish()
+}
+
+fn put_rules(version: Int, rules: [Text]) -> Reply {
+  lead().put("/rules", "\{\"version\":{version},\"rules\":[{rules.join(",")}]}")
+}
+
+// Sends back a reply of GET /rules, with these in place of its rules.
+fn send_back(shown: Reply, rules: [Text]) -> Reply {
+  lead().put("/rules", shown.body.replace(shown.json_at("rules"), "[{rules.join(",")}]"))
+}
+
+test "the rules can be saved as they were read, or edited first" {
+  with_server(() => {
+    _ = add_team("billing")
+    _ = put_rules(0, [rule_named("A"), rule_named("B"), rule_named("C")])
+    first = lead().get("/rules")
+    expect lead().put("/rules", first.body).body == `{"version":2}`
+    expect lead().put("/rules", first.body).status() == 409
+
+    second = lead().get("/rules")
+    edited = [rule_named("D"), second.json_at("rules.0"), second.json_at("rules.2")]
+    expect send_back(second, edited).int_at("version") == 3
+
+    third = lead().get("/rules")
+    expect third.json_at("rules")
+      == "[{rule_named("D", 1)},{rule_named("A", 2)},{rule_named("C", 3)}]"
+
+    swapped = send_back(third, [0, 2, 1].map(at => third.json_at("rules.{at}")))
+    expect swapped.status() == 400 and swapped.text_at("field") == "rules[2].position"
+  })
+}
+
+test "who saved the rules and when can't be set, and other unknown fields are refused" {
+  with_server(() => {
+    _ = add_team("billing")
+    forged = `{"version":0,"saved_by":99,"saved_at":"last week","rules":[]}`
+    expect lead().put("/rules", forged).status() == 200
+    expect lead().get("/rules").int_at("saved_by") == 1
+    expect lead().get("/rules").is_time_near("saved_at", 0s)
+
+    expect lead().put("/rules", `{"version":1,"saved_on":1,"rules":[]}`).status() == 400
+    expect put_rules(1, [rule_named("A", 1).replace("position", "place")]).status() == 400
   })
 }
