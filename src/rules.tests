@@ -194,3 +194,26 @@ test "who saved the rules and when can't be set, and other unknown fields are re
     expect put_rules(1, [rule_named("A", 1).replace("position", "place")]).status() == 400
   })
 }
+
+test "positions only have to rise, the list's order decides, and what's saved can be sent back" {
+  set_time_limit(2m)
+  with_server(() => {
+    _ = add_team("billing")
+    choices: List<Int?> = [none, -1, 2, 9]
+    var version = 0
+    for n in 0..64 {
+      positions = [choices[n % 4], choices[n / 4 % 4], choices[n / 16]]
+      given = positions.filter_map(position => position)
+      saved = put_rules(version, List.filled_by(3, at => rule_named("{n} {at}", positions[at])))
+      if not given.is_sorted() or Set.of(given).size < given.size {
+        expect saved.status() == 400
+        continue
+      }
+
+      expect saved.status() == 200
+      version = lead().put("/rules", lead().get("/rules").body).int_at("version")
+      expect lead().get("/rules").json_at("rules")
+        == "[{List.filled_by(3, at => rule_named("{n} {at}", at + 1)).join(",")}]"
+    }
+  })
+}
