@@ -21,7 +21,8 @@ pub fn add_routes(edit router: http.Router<Text>) {
 type Name = Text where 1 <= it.char_count() <= 100
 type ConditionText = Text where it.char_count() <= 1000
 
-data Rule is Json, Row { name: Name, condition: ConditionText, team_id: Int }
+// A rule as a lead sends it. The list's order decides its place, and `position` only has to agree.
+data Rule is Json { position: Int? = none, name: Name, condition: ConditionText, team_id: Int }
 
 // A rule's position counts from 1.
 pub data PlacedRule is Json, Row { position: Int, name: Text, condition: Text, team_id: Int }
@@ -109,11 +110,19 @@ fn show_version(_: Lead, edit tx: Tx, version: Int) -> RuleList {
 type Rules = List<Rule> where it.size <= 200
 
 // `version` is the one that the lead began from, so that they can't undo an edit they haven't seen.
-data Replacement is Json { version: Int, rules: Rules }
+// `saved_by` and `saved_at` are ignored, and are here so that a RuleList can be sent back.
+data Replacement is Json {
+  version: Int,
+  saved_by: json.RawJson? = none,
+  saved_at: json.RawJson? = none,
+  rules: Rules,
+}
+
 data Saved is Json { version: Int }
-data RuleRow is Row { version: Int, position: Int, rule: Rule }
+data RuleRow is Row { version: Int, rule: PlacedRule }
 
 fn replace_rules(lead: Lead, edit tx: Tx, new: Replacement) -> Saved {
+  check_positions(new.rules)
   check_rules(lead, edit tx, new.rules)
   if new.version != current_version(edit tx) { fail stale_version() }
 
@@ -126,13 +135,31 @@ fn replace_rules(lead: Lead, edit tx: Tx, new: Replacement) -> Saved {
     else fail stale_version()
 
   rows =
-    List.filled_by(new.rules.size, at => RuleRow { version, position: at + 1, rule: new.rules[at] })
+    List.filled_by(new.rules.size, at => RuleRow { version, rule: new.rules[at].placed(at + 1) })
   _ = tx.insert_all(access.rules_to_write(lead), rows)
   Saved { version }
 }
 
+fn Rule.placed(self, position: Int) -> PlacedRule {
+  PlacedRule { position, name: @name, condition: @condition, team_id: @team_id }
+}
+
 fn stale_version() -> error.Error {
   error.conflict("that isn't the current version of the rules", code: "stale_version")
+}
+
+// If the positions don't rise along the list, the lead could have meant either order.
+fn check_positions(rules: [Rule]) {
+  var previous: Int? = none
+  for at, rule in rules {
+    position = rule.position else continue
+    if previous is some(earlier) and position <= earlier {
+      mistake = error.bad_request("positions have to rise along the list, or be left out")
+      fail error.with_field(mistake, "rules[{at}].position")
+    }
+
+    previous = position
+  }
 }
 
 fn check_rules(lead: Lead, edit tx: Tx, rules: [Rule]) {
