@@ -32,7 +32,9 @@ test "each role is refused the routes above it" {
 
     for route in [
       "POST /accounts",
+      "GET /accounts",
       "POST /accounts/2/token",
+      "DELETE /accounts/2/token",
       "POST /teams",
       "GET /teams",
       "GET /teams/1",
