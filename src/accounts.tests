@@ -1,4 +1,6 @@
 import keys
+import random
+import tasks
 import server/scenarios { TestClient }
 import ./scene { lead, ticket_ids, with_server, with_token }
 
@@ -42,5 +44,65 @@ test "an agent whose token is ended keeps their team and their tickets" {
     expect lead().delete("/accounts/{ann.id}/token").status() == 204
     expect scene.line_of(team) == [ann.id]
     expect ticket_ids(issue_token(ann.id, lead()), "status=open") == [1]
+  })
+}
+
+data Token { account_id: Int, issued_by: Int, client: TestClient, is_ended: Bool = false }
+
+test "the tokens that work are just those that the list shows, whoever issued or ended them" {
+  set_time_limit(2m)
+  var rng = random.new(each(1, 2))
+  with_server(() => {
+    for _ in 2..=4 { _ = lead().post("/accounts", `{"name":"lee","role":"lead"}`) }
+    var tokens = List<Token>()
+    for _ in 0..25 {
+      leads = tokens
+          .filter(token => not token.is_ended)
+          .map(token => (token.account_id, token.client))
+        + [(1, lead())]
+      (by, client) = leads[rng.below(leads.size)]
+      id = 2 + rng.below(3)
+
+      for edit token in tokens {
+        if token.account_id == id { token.is_ended = true }
+      }
+
+      if rng.below(3) == 0 {
+        expect client.delete("/accounts/{id}/token").status() == 204
+      } else {
+        tokens.push(Token { account_id: id, issued_by: by, client: issue_token(id, client) })
+      }
+
+      for token in tokens {
+        expect token.client.get("/teams").status() == if token.is_ended { 401 } else { 200 }
+      }
+
+      listed = lead().get("/accounts")
+      for shown in 2..=4 {
+        current = tokens.first_where(token => token.account_id == shown and not token.is_ended)
+        issuer = current.map(token => "{token.issued_by}") else "null"
+        expect listed.json_at("items.{shown - 1}")
+          == "\{\"id\":{shown},\"name\":\"lee\",\"role\":\"lead\",\"has_token\":{current is not none},\"token_issued_by\":{issuer}}"
+      }
+    }
+  })
+}
+
+test "a lead can't keep a way in by replacing their token just as it's ended" {
+  set_time_limit(2m)
+  with_server(() => {
+    lee = scene.add_account("lee", "lead")
+    (ended, replaced) = simulate(
+      only: [],
+      () => tasks.all(
+        () => lead().delete("/accounts/{lee.id}/token"),
+        () => lee.client.post("/accounts/{lee.id}/token", ""),
+      ),
+    )
+
+    expect ended.status() == 204 and lee.client.get("/teams").status() == 401
+    if replaced.status() != 401 {
+      expect with_token("lee", replaced.text_at("token")).get("/teams").status() == 401
+    }
   })
 }
