@@ -6,7 +6,6 @@
 - **What if a lead lowers a capacity below what the agent holds?** It's refused. The lead can set the agent offline until they've closed enough.
 - **Does priority order a queue?** No. Only rules read it, and a queue is served oldest ticket first.
 - **How does a ticket leave triage?** A lead sends it to a team. New rules apply only to tickets that arrive later.
-- **How is a lead's access ended?** Today, by issuing them a token and throwing it away. But a lead can add accounts and issue tokens for others, and no route lists accounts, so one who planned for it can keep a way in.
 
 ## Rules that must always hold
 1. A ticket goes to the team of the first rule that matches it, or to triage if none does.
@@ -17,6 +16,7 @@
 6. A lead can see why each ticket went where it did.
 7. An agent sees and closes only their own tickets, and only leads change teams and rules.
 8. A burst of up to 300 tickets for one team is all taken in, and meanwhile other teams' tickets are answered within a second.
+9. An ended token never works again, and no list shows a token or its hash.
 
 ## Other rules that a user would notice
 - An account is in at most one team. A lead's account can join one, and an intake account can't.
@@ -25,6 +25,7 @@
 - An event in a history has the time that it was recorded, so a ticket's first event can be a little later than its `received_at`.
 - A ticket never leaves its team, a closed one can't be reopened, and closing it again gets 409.
 - An agent who goes offline keeps their open tickets. One who is removed from a team keeps their token, and can still read the tickets that they closed.
+- Ending a lead's token doesn't end those that they issued. A request that they had already sent may still finish, unless it's to issue a token.
 - Teams, accounts and tickets are never deleted, and two teams can't have the same name.
 - A priority is any whole number that fits in 64 bits, and is 0 if it's left out.
 - A rule is refused when it's saved if it names an unknown field or team, or compares text with a number. So is a `like` on the body, or one whose pattern is a field, since a sender could make those very slow.

@@ -45,7 +45,9 @@ Every route but `GET /healthz` needs a bearer token. An account's role is `lead`
 | `PATCH /agents/:id` | agent, lead | Sets `is_online`. A lead can also set `capacity` |
 | `DELETE /agents/:id` | lead | Takes an agent out of their team, and returns their open tickets to its queue |
 | `POST /accounts` | lead | Adds an account, with a `name` and a `role` |
+| `GET /accounts` | lead | Lists accounts by `id`, with `name`, `role`, `has_token` and `token_issued_by`. That's the account that issued the current token, or null if there's none or it wasn't recorded |
 | `POST /accounts/:id/token` | lead | Issues a token, which ends the account's last one. Account 1 gets 409, since its only token is `ADMIN_TOKEN` |
+| `DELETE /accounts/:id/token` | lead | Ends the account's token, if it has one, and leaves its team and tickets alone. Account 1 gets 409 |
 
 An agent's id is their account's, and they can reach only themselves and their own tickets. A list takes `limit`, up to 100, and `after`, which is the last page's `next`. Send an `Idempotency-Key` header with a ticket, so that a retry within a day doesn't add it twice. A team takes in a burst of 300 tickets without holding up the others. In a larger burst, its tickets may get 503 with `Retry-After`.
 
@@ -81,6 +83,7 @@ The proofs about teams cover a team as it's loaded into memory, and some suppose
 - Queues drain, oldest ticket first, even after a crash or a lost reply. The simulation tries a sample of the possible faults.
 - A history has every move once, in order, with the right rule, version, reason and account. Nothing makes a new route record its moves.
 - A burst for one team is taken in once, and doesn't hold up another team.
+- The tokens that work are just those that `GET /accounts` says exist, and an ended one stays ended.
 - Who may see and change what, and that no reply to another agent or an intake account depends on what a ticket says. Ids count up, so the number of tickets isn't secret.
 
 The tests compare tickets, lines and histories with a plain model over random steps, and run the ordered queries on rows that are stored backwards. test/two_servers.py races two real copies, checks the histories that they leave, and tries bursts and the largest rules, ticket and team. slow/largest_burst.py, which is run by hand, sends a burst to the largest team.

@@ -132,5 +132,8 @@ pub Migrations is db.Schema {
           check (id <> 1 or token_hash is null)
         """,
     ),
+
+    // A foreign key from one account to another would need an opt-out, and none is ever deleted.
+    db.step("add_token_issued_by", "alter table account add token_issued_by bigint"),
   ]
 }

@@ -2,6 +2,7 @@ import keys
 import sql
 import server/scenarios { becomes_true }
 import server/test_db
+import ./main
 import ./scene { add_agent, add_team, events_of, lead, run_sql, set_rules, submit, with_server }
 
 with scenarios
@@ -72,5 +73,16 @@ test "the database refuses a token for the admin, whoever writes it" {
     _ = scene.add_account("lee", "lead")
     run_sql("update account set token_hash = 'secret' where id = 2")
     expect run_sql("update account set token_hash = 'another' where id = 1") fails _
+  })
+}
+
+test "a token from before issuers were recorded is listed without one" {
+  before = Migrations.steps[..12]
+  old_rows: [Sql] = [
+    "insert into account (name, role, token_hash) values ('lee', 'lead', 'secret')",
+  ]
+  test_db.run(main.main, before, inserts: old_rows, () => {
+    expect lead().get("/accounts").json_at("items.1")
+      == `{"id":2,"name":"lee","role":"lead","has_token":true,"token_issued_by":null}`
   })
 }
