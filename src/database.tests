@@ -86,3 +86,13 @@ test "a token from before issuers were recorded is listed without one" {
       == `{"id":2,"name":"lee","role":"lead","has_token":true,"token_issued_by":null}`
   })
 }
+
+test "a waiting ticket can't go to triage or to another team with nothing in its history" {
+  with_server(() => {
+    (team, _) = (scene.only_team(), add_team("sales"))
+    _ = submit()
+    expect run_sql("update ticket set status = 'triage', team_id = null where id = 1") fails _
+    expect run_sql("update ticket set team_id = 2 where id = 1") fails _
+    expect scene.ticket_ids(lead(), "status=waiting&team_id={team}") == [1]
+  })
+}
