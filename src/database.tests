@@ -2,6 +2,7 @@ import keys
 import sql
 import server/scenarios { becomes_true }
 import server/test_db
+import ./history
 import ./main
 import ./scene { add_agent, add_team, events_of, lead, run_sql, set_rules, submit, with_server }
 
@@ -94,5 +95,88 @@ test "a waiting ticket can't go to triage or to another team with nothing in its
     expect run_sql("update ticket set status = 'triage', team_id = null where id = 1") fails _
     expect run_sql("update ticket set team_id = 2 where id = 1") fails _
     expect scene.ticket_ids(lead(), "status=waiting&team_id={team}") == [1]
+  })
+}
+
+// Between them, these change each of a ticket's status, team and agent, alone and together.
+table Move      | ticket_id: Int {
+  other_agent   | 1
+  reopen        | 1
+  close         | 2
+  other_team    | 3
+  to_triage     | 3
+  out_of_triage | 4
+}
+
+fn Move.make(self, edit tx: db.Tx) {
+  if self == :close { tx.execute("delete from assignment where ticket_id = 2") }
+  tx.execute(match self {
+    :other_agent => "update ticket set agent_id = 1 where id = 1"
+    :reopen => "update ticket set status = 'waiting', agent_id = null where id = 1"
+    :close => "update ticket set status = 'closed' where id = 2"
+    :other_team => "update ticket set team_id = 2 where id = 3"
+    :to_triage => "update ticket set status = 'triage', team_id = null where id = 3"
+    :out_of_triage => "update ticket set status = 'waiting', team_id = 2 where id = 4"
+  })
+}
+
+// What else the transaction does after its move.
+table Sequel               | is_accepted: Bool {
+  nothing                  | false
+  records_it               | true
+  records_another_ticket   | false
+  records_only_a_wait      | false
+  records_only_a_next_move | false
+  records_it_but_not_next  | false
+  records_it_and_next      | true
+}
+
+fn Sequel.make(self, edit tx: db.Tx, id: Int) {
+  moved: history.Event = :sent_from_triage(history.Sent { team_id: 2, by_account: 1 })
+  if self is :records_it | :records_it_but_not_next | :records_it_and_next {
+    history.record(edit tx, id, moved)
+  }
+
+  if self is :records_only_a_next_move | :records_it_but_not_next | :records_it_and_next {
+    tx.execute("update ticket set status = 'waiting', team_id = 3, agent_id = null where id = {id}")
+  }
+
+  match self {
+    :records_only_a_next_move | :records_it_and_next => history.record(edit tx, id, moved)
+    :records_another_ticket => history.record(edit tx, id % 4 + 1, moved)
+    :records_only_a_wait =>
+      history.record(edit tx, id, :queued(history.Queued { because: :no_agents }))
+    else => {}
+  }
+}
+
+fn locations() -> List<Text> {
+  column("select concat_ws(' ', status, team_id, agent_id) from ticket order by id")
+}
+
+test "a move is saved just if it has an event of its own, whoever makes it" {
+  set_time_limit(2m)
+  (move, sequel) = (each(Move.all), each(Sequel.all))
+  with_server(() => {
+    teams = [add_team("billing"), add_team("sales"), add_team("general")]
+    ann = add_agent("ann", teams[0], 1)
+    _ = set_rules([("priority = 0", teams[0])])
+    _ = submit()
+    _ = ann.close(1)
+    for priority in [0, 0, 1] { _ = submit("Help", priority) }
+    before = locations()
+    expect before == ["closed 1 2", "open 1 2", "waiting 1", "triage"]
+
+    var is_saved = true
+    with db.Pool = db.new_pool(), db.Db = test_db.of_scene() {
+      db.transaction(tx => {
+        move.make(edit tx)
+        sequel.make(edit tx, move.ticket_id)
+      }) catch _ {
+        is_saved = false
+      }
+    }
+
+    expect is_saved == sequel.is_accepted and is_saved == (locations() != before)
   })
 }
