@@ -13,7 +13,7 @@
 3. An agent loses their turn only by receiving a ticket, and a ticket goes to the first agent in line who is online and has room.
 4. Every ticket is with exactly one agent, or waits in exactly one queue.
 5. A ticket doesn't stay waiting while someone in its team could take it, and a newer ticket doesn't overtake it.
-6. A lead can see why each ticket went where it did.
+6. A lead can see why each ticket went where it did, and a ticket never moves without an event in its history.
 7. An agent sees and closes only their own tickets, and only leads change teams and rules.
 8. A burst of up to 300 tickets for one team is all taken in, and meanwhile other teams' tickets are answered within a second.
 9. An ended token never works again, and no list shows a token or its hash.

@@ -77,11 +77,11 @@ That proof starts from the rules as they were read, and ends at the call that in
 
 The proofs about teams cover a team as it's loaded into memory, and some suppose that it was stored within its capacities. Locking, loading and saving it are only tested. So is passing a request's values to a change, and copying its result to the ticket and its history.
 
-**Checked at run time:** The database refuses a ticket that isn't with exactly one agent or in exactly one queue, and an open ticket that isn't counted against its agent. Capacities are checked again whenever a team is saved.
+**Checked at run time:** The database refuses a ticket that isn't with exactly one agent or in exactly one queue, and an open ticket that isn't counted against its agent. It also refuses any change to a ticket's status, team or agent that isn't followed by an event of its own, whichever route or job makes it. Capacities are checked again whenever a team is saved.
 
 **Only tested:**
 - Queues drain, oldest ticket first, even after a crash or a lost reply. The simulation tries a sample of the possible faults.
-- A history has every move once, in order, with the right rule, version, reason and account. Nothing makes a new route record its moves.
+- A history has every move once, in order, with the right rule, version, reason and account. The database only checks that each later move has an event, and not what that says, or that a new ticket has one.
 - A burst for one team is taken in once, and doesn't hold up another team.
 - The tokens that work are just those that `GET /accounts` says exist, and an ended one stays ended.
 - Who may see and change what, and that no reply to another agent or an intake account depends on what a ticket says. Ids count up, so the number of tickets isn't secret.

@@ -135,5 +135,46 @@ pub Migrations is db.Schema {
 
     // A foreign key from one account to another would need an opt-out, and none is ever deleted.
     db.step("add_token_issued_by", "alter table account add token_issued_by bigint"),
+
+    // The database numbers a ticket's moves, and gives each event the number of the last one. So no
+    // statement has to remember to, and one event can't stand for two moves.
+    db.step(
+      "count_moves",
+      """
+        alter table ticket add moves bigint not null default 0;
+        create function count_move() returns trigger language plpgsql as $$
+        begin
+          new.moves := old.moves + ((new.status, new.team_id, new.agent_id)
+            is distinct from (old.status, old.team_id, old.agent_id))::int;
+          return new;
+        end $$;
+        create trigger count_move before update on ticket
+          for each row execute function count_move()
+        """,
+    ),
+    db.step(
+      "tie_events_to_moves",
+      """
+        alter table ticket_event add after_move bigint;
+        create function tie_event_to_move() returns trigger language plpgsql as $$
+        begin
+          new.after_move := (select moves from ticket where id = new.ticket_id);
+          return new;
+        end $$;
+        create trigger tie_event_to_move before insert on ticket_event
+          for each row execute function tie_event_to_move()
+        """,
+    ),
+
+    // A `queued` event only says why a ticket stayed where it was.
+    db_rules.on_update(
+      "move_is_recorded",
+      "ticket",
+      """
+        new.moves = old.moves or exists (
+          select 1 from ticket_event where ticket_event.ticket_id = new.id
+            and ticket_event.after_move = new.moves and ticket_event.event->>'event' <> 'queued')
+        """,
+    ),
   ]
 }

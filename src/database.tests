@@ -180,3 +180,20 @@ test "a move is saved just if it has an event of its own, whoever makes it" {
     expect is_saved == sequel.is_accepted and is_saved == (locations() != before)
   })
 }
+
+test "a ticket from before moves were counted can move, and its old events excuse nothing" {
+  old_rows: [Sql] = [
+    "insert into team (name) values ('billing')",
+    """
+      insert into ticket (channel, sender, subject, body, priority, status)
+      values ('mail', 'kim', 'Help', '', 0, 'triage')
+      """,
+    `insert into ticket_event (ticket_id, event) values (1, '{"event":"matched_no_rule","rules_version":0}')`,
+  ]
+
+  test_db.run(main.main, Migrations.steps[..12], inserts: old_rows, () => {
+    expect run_sql("update ticket set status = 'waiting', team_id = 1") fails _
+    expect scene.send_to(1, 1).text_at("status") == "waiting"
+    expect events_of(1).size == 3
+  })
+}

@@ -45,6 +45,20 @@ test "tickets that arrive together take turns, and overfill nobody" {
   })
 }
 
+// Gives the first two tickets an event, so that the statement isn't refused for lacking one.
+fn change_and_record(statement: sql.Statement) -> Int {
+  with db.Pool = db.new_pool(), db.Db = test_db.of_scene() {
+    db.transaction(tx => {
+      changed = tx.execute_and_count(statement)
+      for id in 1..=2 {
+        history.record(edit tx, id, :closed(history.Closed { by_account: 1 }))
+      }
+
+      changed
+    })
+  }
+}
+
 test "the database refuses a ticket in no place or in two, whoever writes it" {
   with_server(() => {
     team = only_team()
@@ -52,16 +66,16 @@ test "the database refuses a ticket in no place or in two, whoever writes it" {
     for _ in 0..2 { _ = submit() }  // The first is open, and the second waits.
 
     tickets = access.tickets_to_move()
-    with db.Pool = db.new_pool(), db.Db = test_db.of_scene() {
-      expect db.execute("update {tickets} set priority = 1") == 2
-      expect db.execute("update {tickets} set team_id = null where id = 2") fails _
-      expect db.execute("update {tickets} set agent_id = 2 where id = 2") fails _
-      expect db.execute("update {tickets} set status = 'open', agent_id = 2 where id = 2") fails _
-      expect db.execute("update {tickets} set agent_id = 1 where id = 1") fails _
-      expect db.execute(
-        "update {tickets} set status = 'waiting', agent_id = null where id = 1"
-      ) fails _
-    }
+    expect change_and_record("update {tickets} set priority = 1") == 2
+    expect change_and_record("update {tickets} set team_id = null where id = 2") fails _
+    expect change_and_record("update {tickets} set agent_id = 2 where id = 2") fails _
+    expect change_and_record(
+      "update {tickets} set status = 'open', agent_id = 2 where id = 2"
+    ) fails _
+    expect change_and_record("update {tickets} set agent_id = 1 where id = 1") fails _
+    expect change_and_record(
+      "update {tickets} set status = 'waiting', agent_id = null where id = 1"
+    ) fails _
   })
 }
 

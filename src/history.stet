@@ -32,6 +32,7 @@ pub data Assigned { agent_id: Int, skipped: List<Skip> }
 pub data Removed { agent_id: Int, by_account: Int }
 pub data Closed { by_account: Int }
 
+// Call this after each move, and before the ticket's next, or the database refuses the transaction.
 // `now()` is when the transaction began, which may be long before it got the team's lock.
 pub fn record(edit tx: Tx, ticket_id: Int, take event: Event) {
   tx.execute("""
