@@ -166,14 +166,22 @@ pub Migrations is db.Schema {
         """,
     ),
 
-    // A `queued` event only says why a ticket stayed where it was.
-    db_rules.on_update(
+    // A `queued` event only says why a ticket stayed where it was. This isn't a db_rules.on_update,
+    // whose own locks slow a batch of moves by more than a fifth.
+    db.step(
       "move_is_recorded",
-      "ticket",
       """
-        new.moves = old.moves or exists (
-          select 1 from ticket_event where ticket_event.ticket_id = new.id
-            and ticket_event.after_move = new.moves and ticket_event.event->>'event' <> 'queued')
+        create function check_move_is_recorded() returns trigger language plpgsql as $$
+        begin
+          if not exists (
+            select 1 from ticket_event
+            where ticket_id = new.id and after_move = new.moves and event->>'event' <> 'queued')
+          then raise 'a ticket moved with no event in its history';
+          end if;
+          return null;
+        end $$;
+        create constraint trigger move_is_recorded after update on ticket initially deferred
+          for each row when (new.moves <> old.moves) execute function check_move_is_recorded()
         """,
     ),
   ]

@@ -149,9 +149,10 @@ pub fn remove_agent(edit tx: Tx, team: LockedTeam, agent_id: Int, by_account: In
     where agent_id = {agent_id} and status = 'open' and team_id = {team.id} returning id
     """)
 
-  for id in returned {
-    history.record(edit tx, id, :agent_removed(history.Removed { agent_id, by_account }))
-  }
+  history.record_for_each(edit tx, returned, :agent_removed(history.Removed {
+    agent_id,
+    by_account,
+  }))
 
   _ = update_roster(edit tx, team, roster => roster.leave(agent_id))
 }

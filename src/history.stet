@@ -33,11 +33,15 @@ pub data Removed { agent_id: Int, by_account: Int }
 pub data Closed { by_account: Int }
 
 // Call this after each move, and before the ticket's next, or the database refuses the transaction.
-// `now()` is when the transaction began, which may be long before it got the team's lock.
 pub fn record(edit tx: Tx, ticket_id: Int, take event: Event) {
+  record_for_each(edit tx, [ticket_id], event)
+}
+
+// `now()` is when the transaction began, which may be long before it got the team's lock.
+pub fn record_for_each(edit tx: Tx, ticket_ids: [Int], take event: Event) {
   tx.execute("""
     insert into {access.events_to_record()} (ticket_id, at, event)
-    values ({ticket_id}, clock_timestamp(), {json.AsText(event)})
+    select id, clock_timestamp(), {json.AsText(event)}::jsonb from unnest((select {ticket_ids}::int8[])) id
     """)
 }
 
