@@ -1,11 +1,7 @@
 # Notes
 
 ## Open questions
-- **What does a skipped agent's "turn" mean?** A pointer that moved on to the agent after the receiver would pass the skipped agent, which the spec forbids. So a team is a line: the first agent who can take a ticket gets it and goes to the back, and everyone else stays put. A skipped agent gets the next ticket once they can take one, but isn't owed the ones they missed.
-- **Can a waiting ticket be closed, such as spam in triage?** Not today. The spec has every ticket with one agent or in one queue, so only an assigned ticket can be closed, and it stays that agent's.
-- **What if a lead lowers a capacity below what the agent holds?** It's refused. The lead can set the agent offline until they've closed enough.
-- **Does priority order a queue?** No. Only rules read it, and a queue is served oldest ticket first.
-- **How does a ticket leave triage?** A lead sends it to a team. New rules apply only to tickets that arrive later.
+None.
 
 ## Rules that must always hold
 1. A ticket goes to the team of the first rule that matches it, or to triage if none does.
@@ -19,6 +15,11 @@
 9. An ended token never works again, and no list shows a token or its hash.
 
 ## Other rules that a user would notice
+- A team is a line: the first agent who can take a ticket gets it and goes to the back, and everyone else stays put. A skipped agent gets the next ticket once they can take one, but isn't owed the ones they missed.
+- Only an open ticket can be closed, and it stays its agent's. One that waits, such as spam in triage, can't be.
+- A capacity below what the agent holds is refused. The lead can set the agent offline until they've closed enough.
+- Only rules read a priority. A queue is served oldest ticket first.
+- A ticket leaves triage when a lead sends it to a team. New rules apply only to tickets that arrive later.
 - An account is in at most one team. A lead's account can join one, and an intake account can't.
 - An agent who joins, or rejoins, starts at the back of the line, and is online unless the lead says otherwise.
 - A ticket that comes from triage, or from an agent who was removed, waits ahead of newer tickets.
@@ -29,7 +30,7 @@
 - Teams, accounts and tickets are never deleted, and two teams can't have the same name.
 - A priority is any whole number that fits in 64 bits, and is 0 if it's left out.
 - A rule is refused when it's saved if it names an unknown field or team, or compares text with a number. So is a `like` on the body, or one whose pattern is a field, since a sender could make those very slow.
-- A ticket is judged by the rules as they were when it arrived. The slowest rules take about 10 s on the largest ticket, and one that isn't judged within 30 s gets 503.
+- A ticket is judged by the rules as they were when it arrived. One that isn't judged within 30 s gets 503. Its team isn't known until then, so under very long rules a large ticket may wait a few seconds behind another team's burst of large ones.
 - Each copy of the server lets 300 tickets wait for one team, for up to two minutes. A ticket past either limit gets 503 with `Retry-After`. Other changes to the team don't wait behind them.
 - A team has up to 200 agents, each with a capacity from 0 to 100. A team with all 20,000 tickets open takes about 0.15 s for each change, one at a time.
 - There can be 200 rules, each with a condition of up to 1,000 characters. A name has up to 100 characters.
