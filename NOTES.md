@@ -1,7 +1,7 @@
 # Notes
 
 ## Open questions
-None.
+- **Does the one second in rule 8 have to hold for the largest rules and tickets together?** A ticket's team isn't known until it's judged. Under 200 rules of 1,000 characters, a burst of 100 KB tickets takes a few seconds to judge, and another team's ticket of about that size waits behind it. Small ones don't.
 
 ## Rules that must always hold
 1. A ticket goes to the team of the first rule that matches it, or to triage if none does.
@@ -30,8 +30,8 @@ None.
 - Teams, accounts and tickets are never deleted, and two teams can't have the same name.
 - A priority is any whole number that fits in 64 bits, and is 0 if it's left out.
 - A rule is refused when it's saved if it names an unknown field or team, or compares text with a number. So is a `like` on the body, or one whose pattern is a field, since a sender could make those very slow.
-- A ticket is judged by the rules as they were when it arrived. One that isn't judged within 30 s gets 503. Its team isn't known until then, so under very long rules a large ticket may wait a few seconds behind another team's burst of large ones.
-- Each copy of the server lets 300 tickets wait for one team, for up to two minutes. A ticket past either limit gets 503 with `Retry-After`. Other changes to the team don't wait behind them.
+- A ticket is judged once, before it waits for its team, by the rules as they are then. One that isn't judged within 30 s gets 503.
+- Each copy of the server lets 300 tickets wait for one team, for up to two minutes. A ticket past either limit gets 503 with `Retry-After`. Other changes to the team don't wait behind them. A ticket's `received_at` is when its wait ended.
 - A team has up to 200 agents, each with a capacity from 0 to 100. A team with all 20,000 tickets open takes about 0.15 s for each change, one at a time.
 - There can be 200 rules, each with a condition of up to 1,000 characters. A name has up to 100 characters.
 - A ticket's sender has 1 to 320 bytes, its subject up to 1,000 characters and its body up to 100,000 bytes. A larger one, or one with a NUL, is refused.
