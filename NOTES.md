@@ -1,30 +1,38 @@
 # Notes
 
 ## Open questions
-- **Does the one second in rule 8 have to hold for the largest rules and tickets together?** A ticket's team isn't known until it's judged. Under 200 rules of 1,000 characters, a burst of 100 KB tickets takes a few seconds to judge, and another team's ticket of about that size waits behind it. Small ones don't.
+- **Should a hand-back end when nobody else is left to take the ticket?** If the agents who may take it are all removed, it waits, even while those who handed it back are free. It moves when someone new joins, or a lead transfers it.
 
 ## Rules that must always hold
 1. A ticket goes to the team of the first rule that matches it, or to triage if none does.
 2. No agent holds more open tickets than their capacity.
-3. An agent loses their turn only by receiving a ticket, and a ticket goes to the first agent in line who is online and has room.
+3. An agent loses their turn only by receiving a ticket, and a ticket goes to the first agent in line who is online, has room and may take it.
 4. Every ticket is with exactly one agent, or waits in exactly one queue.
-5. A ticket doesn't stay waiting while someone in its team could take it, and a newer ticket doesn't overtake it.
+5. No ticket stays waiting while an agent who may take it is online and has room, and no agent gets a ticket while an older one that they may take waits. Tickets that nobody can take yet hold up no others, however many there are.
 6. A lead can see why each ticket went where it did, and a ticket never moves without an event in its history.
-7. An agent sees and closes only their own tickets, and only leads change teams and rules.
-8. A burst of up to 300 tickets for one team is all taken in, and meanwhile other teams' tickets are answered within a second.
+7. An agent sees, closes and transfers only their own tickets. Only leads name an agent for a ticket, or change teams and rules.
+8. A burst of up to 300 tickets for one team is all taken in, and meanwhile other teams' tickets are answered within a second. The second needn't hold for the largest rules and tickets together.
 9. An ended token never works again, and no list shows a token or its hash.
+10. A ticket is never given to an agent who may not take it. If an agent is named for it, only they may. Otherwise anyone in its team may, except those who have handed it back.
+11. A transfer happens whole or not at all, and puts nobody over capacity.
 
 ## Other rules that a user would notice
-- A team is a line: the first agent who can take a ticket gets it and goes to the back, and everyone else stays put. A skipped agent gets the next ticket once they can take one, but isn't owed the ones they missed.
+- A team is a line: the first agent who can and may take a ticket gets it and goes to the back, and everyone else stays put. A skipped agent gets the next ticket once they can take one, but isn't owed the ones they missed.
 - Only an open ticket can be closed, and it stays its agent's. One that waits, such as spam in triage, can't be.
 - A capacity below what the agent holds is refused. The lead can set the agent offline until they've closed enough.
 - Only rules read a priority. A queue is served oldest ticket first.
-- A ticket leaves triage when a lead sends it to a team. New rules apply only to tickets that arrive later.
+- A ticket leaves triage when a lead sends or transfers it. New rules apply only to tickets that arrive later, and a transfer doesn't run the rules again.
 - An account is in at most one team. A lead's account can join one, and an intake account can't.
 - An agent who joins, or rejoins, starts at the back of the line, and is online unless the lead says otherwise.
-- A ticket that comes from triage, or from an agent who was removed, waits ahead of newer tickets.
+- A ticket that is transferred, or comes from triage or from an agent who was removed, waits by its original age, ahead of newer tickets.
+- An agent whose ticket is transferred has that room again and keeps their place in line.
+- Transferring an open ticket to its own team hands it back, whoever asks. Its agent may not take it again, even after leaving and rejoining, until it leaves that team or a lead names them for it. Naming one agent ends only that agent's hand-back, and doesn't count as a hand-back by whoever held the ticket.
+- A hand-back is refused unless the team has another agent who may take the ticket. They may be offline or full.
+- A ticket waits for its named agent while they're offline or full, and they don't see it until they get it. The naming ends when they get it, when it's transferred again, or when they're removed from the team. A removal adds `agent_removed` to its history, and leaves it in the queue for the others.
+- The reason in `queued` counts only agents who may take the ticket, so it's `no_agents` if none may. In `skipped`, an agent who may not take it has `not_named` if someone is named, and otherwise `handed_back`, even if they're also offline or full.
+- A transfer that has several faults gets the first that applies of 400, 403, 404 and 409, except that an intake account always gets 403. A destination that's null counts as left out, and `"triage": false` is refused even beside another destination.
 - An event in a history has the time that it was recorded, so a ticket's first event can be a little later than its `received_at`.
-- A ticket never leaves its team, a closed one can't be reopened, and closing it again gets 409.
+- A closed ticket can't be reopened or transferred, and closing it again gets 409.
 - An agent who goes offline keeps their open tickets. One who is removed from a team keeps their token, and can still read the tickets that they closed.
 - Ending a lead's token doesn't end those that they issued. A request that they had already sent may still finish, unless it's to issue a token.
 - Teams, accounts and tickets are never deleted, and two teams can't have the same name.
