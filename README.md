@@ -39,7 +39,8 @@ Every route but `GET /healthz` needs a bearer token. An account's role is `lead`
 | `GET /tickets/:id/history` | lead | Says why it went where it did: the rule and the rules' version, why it waited, who was skipped and why |
 | `GET /rules`, `GET /rules/:version` | lead | Shows the rules, now or as they were |
 | `PUT /rules` | lead | Replaces the ordered `rules`, each with a `name`, a `condition` and a `team_id`. Gets 409 unless `version` is the current one. It accepts a reply of `GET /rules`, and ignores `saved_by` and `saved_at`. The list's order decides, and any `position`s that are given have to strictly rise along it, or it gets 400 |
-| `POST /teams`, `GET /teams` | lead | Adds a team by `name`, or lists them |
+| `POST /teams` | lead | Adds a team by `name` |
+| `GET /teams` | agent, lead | Lists the teams' ids and names |
 | `GET /teams/:id` | lead | Shows its agents and their loads, beginning with the one whose turn it is |
 | `POST /teams/:id/agents` | lead | Adds `account_id` to the team, with a `capacity` and optionally `is_online` |
 | `PATCH /agents/:id` | agent, lead | Sets `is_online`. A lead can also set `capacity` |

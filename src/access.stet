@@ -73,6 +73,9 @@ pub Teams is row_ids.Table {
 
 pub fn teams(_: Lead) -> sql.Writable<Teams, sql.Everyone> { Teams.rows() }
 
+// An agent sees every team, so that they can choose one to transfer a ticket to.
+pub fn visible_teams(_: AgentOrLead) -> sql.Rows<Teams> { Teams.rows().read_only() }
+
 // package.stet lets only locked_team.stet call this.
 pub fn teams_to_lock() -> sql.Writable<Teams, sql.Everyone> { Teams.rows() }
 

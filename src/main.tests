@@ -36,7 +36,6 @@ test "each role is refused the routes above it" {
       "POST /accounts/2/token",
       "DELETE /accounts/2/token",
       "POST /teams",
-      "GET /teams",
       "GET /teams/1",
       "POST /teams/1/agents",
       "DELETE /agents/2",
@@ -49,7 +48,13 @@ test "each role is refused the routes above it" {
       expect status_of(ann.client, route) == 403 and status_of(form, route) == 403
     }
 
-    for route in ["GET /tickets", "GET /tickets/1", "POST /tickets/1/close", "PATCH /agents/2"] {
+    for route in [
+      "GET /teams",
+      "GET /tickets",
+      "GET /tickets/1",
+      "POST /tickets/1/close",
+      "PATCH /agents/2",
+    ] {
       expect status_of(form, route) == 403
     }
 
@@ -74,7 +79,12 @@ fn set_up_agent(name: Str) -> Customer {
     people: [agent.client],
     staff: [lead()],
     staff_only: [
-      "/accounts/*", "/teams/*", "/rules/*", "DELETE /agents/:id", "/tickets/:id/history",
+      "/accounts/*",
+      "POST /teams",
+      "/teams/* except /teams",
+      "/rules/*",
+      "DELETE /agents/:id",
+      "/tickets/:id/history",
       "/tickets/:id/send",
     ],
   }
@@ -83,7 +93,7 @@ fn set_up_agent(name: Str) -> Customer {
 // This finds each route by itself, including any that's added later.
 test "no route lets an agent see or change another's tickets" {
   set_time_limit(5m)
-  access_test.run(with_server, set_up_agent)
+  access_test.run(with_server, set_up_agent, [:shared_reply("GET /teams")])
 }
 
 // Ids count up, so anyone can tell how many tickets there are. What they say is the secret.

@@ -7,7 +7,7 @@ import server/http { Created }
 import server/owned
 import server/row_ids { Id }
 import server/verbs { Verbs }
-import ./access { Lead, Teams }
+import ./access { AgentOrLead, Lead, Teams }
 
 pub fn add_routes(edit router: http.Router<Text>) {
   router.change("POST /teams", add_team)
@@ -30,8 +30,8 @@ fn add_team(lead: Lead, edit tx: Tx, new: NewTeam) -> Created<Team> {
   )
 }
 
-fn list_teams(lead: Lead, paging: owned.Wanted<100>) -> Page<Team> {
-  db.page<Team>(access.teams(lead), "id", paging.page())
+fn list_teams(user: AgentOrLead, paging: owned.Wanted<100>) -> Page<Team> {
+  db.page<Team>(access.visible_teams(user), "id", paging.page())
 }
 
 data Member is Json, Row { id: Int, name: Text, capacity: Int, is_online: Bool, open_tickets: Int }

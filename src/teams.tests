@@ -14,3 +14,13 @@ test "a lead adds a team, under a name of its own" {
     expect lead().post("/teams", `{"name":""}`).status() == 400
   })
 }
+
+test "an agent sees the teams' ids and names, and nothing more of them" {
+  with_server(() => {
+    ann = scene.add_agent("ann", scene.add_team("billing"), 1)
+    _ = scene.add_team("tech")
+    expect ann.client.get("/teams").json_at("items")
+      == `[{"id":1,"name":"billing"},{"id":2,"name":"tech"}]`
+    expect ann.client.get("/teams/1").status() == 403
+  })
+}
