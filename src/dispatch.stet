@@ -9,7 +9,7 @@ import server/row
 import ./access
 import ./history
 import ./locked_team { LockedTeam, Moves }
-import ./roster { Roster }
+import ./roster { Roster, Waiting }
 import ./routing { Message }
 import ./rules
 
@@ -53,7 +53,7 @@ fn offer_newcomer(edit tx: Tx, team: LockedTeam, id: Int) -> Location {
   saved = serve_queue(edit tx, team)
   location = locate(edit tx, id)
   if location.status == :waiting {
-    history.record(edit tx, id, :queued(history.Queued { because: saved.holdup() }))
+    history.record(edit tx, id, :queued(history.Queued { because: saved.holdup(Waiting { id }) }))
   }
 
   location
@@ -85,16 +85,16 @@ fn oldest_waiting(edit tx: Tx, team: LockedTeam, most: Int) -> List<Int> {
 }
 
 fn serve_queue(edit tx: Tx, team: LockedTeam) -> Roster {
-  waiting = oldest_waiting(edit tx, team, batch_size)
+  waiting = oldest_waiting(edit tx, team, batch_size).map(id => Waiting { id })
   (moves, saved) = team.update(edit tx, roster => Moves { handouts: roster.assign_all(waiting) })
   for given in moves.handouts {
     tx.must_change("""
       update {access.tickets_to_move()} set status = 'open', agent_id = {given.agent_id}
-      where id = {given.ticket_id} and status = 'waiting'
+      where id = {given.ticket.id} and status = 'waiting'
       """)
 
     assigned = history.Assigned { agent_id: given.agent_id, skipped: given.skipped }
-    history.record(edit tx, given.ticket_id, :assigned(assigned))
+    history.record(edit tx, given.ticket.id, :assigned(assigned))
   }
 
   drain_later_if_needed(edit tx, team, saved)

@@ -108,6 +108,16 @@ fn Roster.loads(self) -> Map<Int, Int> {
   loads
 }
 
+// A ticket in the team's queue. `waits_for` is the agent who is named for it.
+pub data Waiting is Row { id: Int, waits_for: Int? = none, handed_back_by: List<Int> = [] }
+
+pub fn Waiting.allows(self, agent_id: Int) -> Bool {
+  claim result == turns.may_take(self, agent_id)
+
+  named = @waits_for else return not @handed_back_by.has(agent_id)
+  named == agent_id
+}
+
 fn Agent.can_take(self, load: i128) -> Bool { @is_online and load < @capacity }
 
 pub fn Roster.has_room(self) -> Bool {
@@ -121,51 +131,77 @@ pub fn Roster.in_line(self) -> List<MapEntry<Int, Agent>> {
   @agents.entry_list().sorted_by(entry => entry.value.place)
 }
 
-// Returns the agent who would get the next ticket.
-pub fn Roster.next_agent(self) -> Int? {
-  claim (result is not none) == @has_room()
+// Returns the agent who would get the ticket.
+pub fn Roster.next_agent(self, ticket: Waiting) -> Int? {
+  claim (result is not none) == any id, agent in @agents {
+    ticket.allows(id) and agent.is_online and @load(id) < agent.capacity
+  }
+
   claim if result is some(chosen) {
     @agents.get(chosen) is some(first)
+      and ticket.allows(chosen)
       and first.can_take(@load(chosen))
       and every id, other in @agents {
-        if other.place < first.place { not other.can_take(@load(id)) }
+        if other.place < first.place { not (ticket.allows(id) and other.can_take(@load(id))) }
       }
   }
 
   (line, loads) = (@in_line(), @loads())
-  line.first_where(entry => entry.value.can_take(loads.get(entry.key) else 0))?.key
+  line.first_where(entry => {
+    ticket.allows(entry.key) and entry.value.can_take(loads.get(entry.key) else 0)
+  })?.key
+}
+
+// Whether any of the team's agents may take the ticket, even if not yet.
+pub fn Roster.has_agent_for(self, ticket: Waiting) -> Bool {
+  claim result == any id, _ in @agents { turns.may_take(ticket, id) }
+
+  @agents.any((id, _) => ticket.allows(id))
 }
 
 pub type Holdup = older_tickets_first | no_agents | all_offline | all_online_are_full
 
-// Why a ticket that's left in the team's queue is still there.
-pub fn Roster.holdup(self) -> Holdup {
+// Why a ticket that's left in the team's queue is still there. Only agents who may take it count.
+pub fn Roster.holdup(self, ticket: Waiting) -> Holdup {
   claim match result {
     :older_tickets_first => any id, agent in @agents {
-      agent.is_online and @load(id) < agent.capacity
+      ticket.allows(id) and agent.is_online and @load(id) < agent.capacity
     }
-    :no_agents => @agents.size == 0
-    :all_offline => @agents.size > 0 and every _, agent in @agents { not agent.is_online }
-    :all_online_are_full => (any _, agent in @agents { agent.is_online })
-      and every id, agent in @agents { not agent.is_online or @load(id) >= agent.capacity }
+    :no_agents => every id, _ in @agents { not ticket.allows(id) }
+    :all_offline => (any id, _ in @agents { ticket.allows(id) })
+      and every id, agent in @agents { not (ticket.allows(id) and agent.is_online) }
+    :all_online_are_full => (any id, agent in @agents { ticket.allows(id) and agent.is_online })
+      and every id, agent in @agents {
+        if ticket.allows(id) and agent.is_online { @load(id) >= agent.capacity }
+      }
   }
 
-  if @has_room() { return :older_tickets_first }
-  if @agents.is_empty() { return :no_agents }
-  if @agents.any((_, agent) => agent.is_online) { :all_online_are_full } else { :all_offline }
+  if @next_agent(ticket) is not none { return :older_tickets_first }
+  if not @has_agent_for(ticket) { return :no_agents }
+  is_anyone_online = @agents.any((id, agent) => ticket.allows(id) and agent.is_online)
+  if is_anyone_online { :all_online_are_full } else { :all_offline }
 }
 
-pub type Obstacle = offline | at_capacity
+pub type Obstacle = offline | at_capacity | not_named | handed_back
 pub data Skip is Json { agent_id: Int, because: Obstacle }
 
 // `skipped` has those who were ahead of the agent, from the front of the line.
-pub data Handout { ticket_id: Int, agent_id: Int, skipped: List<Skip> }
+pub data Handout { ticket: Waiting, agent_id: Int, skipped: List<Skip> }
 
-fn Roster.skipped_for(self, place: Int) -> List<Skip> {
+// Why an agent who didn't get the ticket was passed over.
+fn obstacle(ticket: Waiting, agent_id: Int, agent: Agent) -> Obstacle {
+  if ticket.allows(agent_id) {
+    return if agent.is_online { :at_capacity } else { :offline }
+  }
+
+  if ticket.waits_for is none { :handed_back } else { :not_named }
+}
+
+fn Roster.skipped_for(self, ticket: Waiting, place: Int) -> List<Skip> {
   claim every skip in result {
     @agents.get(skip.agent_id) is some(agent)
       and agent.place < place
-      and (skip.because == :offline) == not agent.is_online
+      and skip.because == obstacle(ticket, skip.agent_id, agent)
   }
 
   claim every id, agent in @agents {
@@ -181,21 +217,20 @@ fn Roster.skipped_for(self, place: Int) -> List<Skip> {
     }
   }
 
-  @in_line().filter(entry => entry.value.place < place).map(entry => Skip {
-    agent_id: entry.key,
-    because: if entry.value.is_online { :at_capacity } else { :offline },
-  })
+  @in_line()
+    .filter(entry => entry.value.place < place)
+    .map(entry => Skip { agent_id: entry.key, because: obstacle(ticket, entry.key, entry.value) })
 }
 
-// Gives the ticket to the first agent in line who can take it, or returns none if nobody can.
-pub fn Roster.assign(edit self, ticket_id: Int) -> Handout? {
-  require not @open.has(ticket_id)
+// Gives the ticket to the first agent in line who can and may take it, if there is one.
+pub fn Roster.assign(edit self, ticket: Waiting) -> Handout? {
+  require not @open.has(ticket.id)
 
-  claim result?.agent_id == (old self).next_agent()
+  claim result?.agent_id == (old self).next_agent(ticket)
   claim if result is none { identical(self, old self) }
   claim if result is some(given) {
-    given.ticket_id == ticket_id
-      and @open.get(ticket_id) == some(Assignment { agent_id: given.agent_id })
+    given.ticket == ticket
+      and @open.get(ticket.id) == some(Assignment { agent_id: given.agent_id })
       and @agents[given.agent_id].place == (old self).line.next_place
       and every other: Int {
         other == given.agent_id or @agents.get(other) == (old @agents).get(other)
@@ -203,22 +238,23 @@ pub fn Roster.assign(edit self, ticket_id: Int) -> Handout? {
   }
 
   claim if (old self).is_valid() { @is_valid() }
-  claim if result is some(given) { turns.is_next(old self, [], given.agent_id) }
+  claim if result is some(given) { turns.is_next(old self, [], ticket, given.agent_id) }
   claim if result is some(given) { turns.explains_skips(old self, [], given) }
 
-  agent_id = try @next_agent()
-  skipped = @skipped_for(@agents[agent_id].place)
-  @open[ticket_id] = Assignment { agent_id }
+  agent_id = try @next_agent(ticket)
+  skipped = @skipped_for(ticket, @agents[agent_id].place)
+  @open[ticket.id] = Assignment { agent_id }
   @agents[agent_id].place = @line.next_place
   @line.next_place += 1
-  Handout { ticket_id, agent_id, skipped }
+  Handout { ticket, agent_id, skipped }
 }
 
-// Assigns the tickets in order, and stops when nobody has room.
-pub fn Roster.assign_all(edit self, tickets: [Int]) -> List<Handout> {
+// Assigns the tickets in order, and passes over those that nobody can take.
+pub fn Roster.assign_all(edit self, tickets: [Waiting]) -> List<Handout> {
   claim result.size <= tickets.size
-  claim every at, given in result { given.ticket_id == tickets[at] }
-  claim result.size == tickets.size or not @has_room()
+  claim every given in result { tickets.has(given.ticket) }
+  claim turns.leaves_none_behind(tickets, self)
+  claim turns.serves_in_order(tickets, result)
   claim keeps_turns(old self, self) and keeps_holders(old self, self)
   claim spares_offline(old self, self)
   claim if (old self).is_valid() { @is_valid() }
@@ -228,7 +264,7 @@ pub fn Roster.assign_all(edit self, tickets: [Int]) -> List<Handout> {
   claim if (old self).is_valid() { keeps_open(old self, self, none) }
 
   var handouts = List<Handout>()
-  for ticket_id in tickets {
+  for ticket in tickets {
     invariant if (old self).is_valid() { @is_valid() }
     invariant spares_offline(old self, self)
     invariant keeps_turns(old self, self) and @line.next_place >= (old self).line.next_place
@@ -245,7 +281,11 @@ pub fn Roster.assign_all(edit self, tickets: [Int]) -> List<Handout> {
     invariant turns.opens_just(old self, handouts, self)
 
     spec before = self
-    given = @assign(ticket_id) else break
+    given = @assign(ticket) else {
+      if @has_room() { continue }
+      break
+    }
+
     proof turns.one_more(old self, handouts, before, given)
     handouts.push(given)
   }

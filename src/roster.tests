@@ -10,8 +10,13 @@ fn team_of(capacities: [Capacity]) -> Roster {
 // Returns who gets each of the tickets, with 0 for nobody.
 fn Roster.deal(edit self, tickets: [Int]) -> List<Int> {
   var agents = List<Int>()
-  for ticket in tickets { agents.push(@assign(ticket)?.agent_id else 0) }
+  for id in tickets { agents.push(@assign(Waiting { id })?.agent_id else 0) }
   agents
+}
+
+// Returns each ticket that's handed out, with its agent.
+fn Roster.serve(edit self, queue: [Waiting]) -> List<(Int, Int)> {
+  @assign_all(queue).map(given => (given.ticket.id, given.agent_id))
 }
 
 test "tickets go round the team until everyone is full" {
@@ -41,8 +46,8 @@ test "a handout says who was skipped, in the line's order, and why" {
   _ = roster.deal([1])
   roster.set_online(2, false)
   _ = roster.deal([2, 3])
-  expect roster.assign(4) == some(Handout {
-    ticket_id: 4,
+  expect roster.assign(Waiting { id: 4 }) == some(Handout {
+    ticket: Waiting { id: 4 },
     agent_id: 3,
     skipped: [Skip { agent_id: 2, because: :offline }, Skip { agent_id: 1, because: :at_capacity }],
   })
@@ -68,18 +73,55 @@ test "a team has a limit on its agents" {
 
 test "a queue is served from its front, for as long as there's room" {
   var roster = team_of([1, 2])
-  given = roster.assign_all([7, 8, 9, 10]).map(each => (each.ticket_id, each.agent_id))
-  expect given == [(7, 1), (8, 2), (9, 2)]
+  expect roster.serve([7, 8, 9, 10].map(id => Waiting { id })) == [(7, 1), (8, 2), (9, 2)]
+}
+
+test "a ticket that nobody can take holds up none behind it" {
+  var roster = team_of([1, 1, 2])
+  roster.set_online(1, false)
+  expect roster.serve([
+    Waiting { id: 1, waits_for: 1 },
+    Waiting { id: 2, handed_back_by: [2, 3] },
+    Waiting { id: 3, waits_for: 2 },
+    Waiting { id: 4, waits_for: 2 },
+    Waiting { id: 5, handed_back_by: [3] },
+    Waiting { id: 6, handed_back_by: [1] },
+    Waiting { id: 7 },
+  ]) == [(3, 2), (6, 3), (7, 3)]
+}
+
+test "an agent who may not take a ticket is skipped for that, even if they're offline or full" {
+  var roster = team_of([9, 0, 9, 9])
+  roster.set_online(1, false)
+  for (ticket, because) in [
+    (Waiting { id: 1, handed_back_by: [1, 2, 3] }, Obstacle.handed_back),
+    (Waiting { id: 2, waits_for: 4, handed_back_by: [1] }, Obstacle.not_named),
+  ] {
+    skipped: List<Skip> = [1, 2, 3].map(agent_id => Skip { agent_id, because })
+    expect roster.assign(ticket) == some(Handout { ticket, agent_id: 4, skipped })
+  }
+}
+
+test "the reason for a wait counts only agents who may take the ticket" {
+  var roster = team_of([1, 0, 1])
+  roster.set_online(1, false)
+  expect roster.holdup(Waiting { id: 1, waits_for: 1 }) == :all_offline
+  expect roster.holdup(Waiting { id: 1, waits_for: 2 }) == :all_online_are_full
+  expect roster.holdup(Waiting { id: 1, waits_for: 3 }) == :older_tickets_first
+  expect roster.holdup(Waiting { id: 1, handed_back_by: [3] }) == :all_online_are_full
+  expect roster.holdup(Waiting { id: 1, handed_back_by: [2, 3] }) == :all_offline
+  expect roster.holdup(Waiting { id: 1, handed_back_by: [1, 2, 3] }) == :no_agents
 }
 
 test "a team says why a ticket has to wait" {
   var roster = team_of([1, 1])
-  expect roster.holdup() == :older_tickets_first and team_of([]).holdup() == :no_agents
+  ticket = Waiting { id: 2 }
+  expect roster.holdup(ticket) == :older_tickets_first and team_of([]).holdup(ticket) == :no_agents
   roster.set_online(1, false)
   _ = roster.deal([1])
-  expect roster.holdup() == :all_online_are_full
+  expect roster.holdup(ticket) == :all_online_are_full
   roster.set_online(2, false)
-  expect roster.holdup() == :all_offline
+  expect roster.holdup(ticket) == :all_offline
 }
 
 // Each of the 200 agents is full, apart from the one at this place in the line.
@@ -98,7 +140,7 @@ test "the largest team hands out a batch in a small part of a request's CPU time
   start = largest_team(has_room: each(1, 100, 200))
   handouts = tasks.isolated(limits: tasks.Limits { cpu: :total(100ms) }, () => {
     var roster = copy start
-    roster.assign_all(List.filled_by(20, at => at))
+    roster.assign_all(List.filled_by(20, id => Waiting { id }))
   })
 
   expect handouts.size == 20

@@ -2,7 +2,14 @@
 // nothing with the code that picks an agent, apart from the count of an agent's tickets.
 //
 // In each, `start` is the team before a change, and `given` is the change's handouts so far.
-import ./roster { Handout, Roster }
+import ./roster { Handout, Roster, Waiting }
+
+pub spec fn may_take(ticket: Waiting, id: Int) -> Bool {
+  match ticket.waits_for {
+    some(named) => id == named
+    none => every other in ticket.handed_back_by { other != id }
+  }
+}
 
 pub spec fn load_after(start: Roster, given: [Handout], id: Int) -> Int {
   start.load(id) + given.count(handout => handout.agent_id == id)
@@ -25,10 +32,12 @@ pub spec fn is_available(start: Roster, given: [Handout], id: Int) -> Bool {
     and load_after(start, given, id) < agent.capacity
 }
 
-// The agent is the first in line who is online and has room.
-pub spec fn is_next(start: Roster, given: [Handout], id: Int) -> Bool {
-  is_available(start, given, id) and every other: Int {
-    if is_ahead(start, given, other, id) { not is_available(start, given, other) }
+// The agent is the first in line who is online, has room and may take the ticket.
+pub spec fn is_next(start: Roster, given: [Handout], ticket: Waiting, id: Int) -> Bool {
+  is_available(start, given, id) and may_take(ticket, id) and every other: Int {
+    if is_ahead(start, given, other, id) and may_take(ticket, other) {
+      not is_available(start, given, other)
+    }
   }
 }
 
@@ -38,7 +47,10 @@ pub spec fn explains_skips(start: Roster, given: [Handout], next: Handout) -> Bo
   are_all_true = every skip in next.skipped {
     start.agents.get(skip.agent_id) is some(agent)
       and is_ahead(start, given, skip.agent_id, next.agent_id)
+      and may_take(next.ticket, skip.agent_id) == (skip.because is :offline | :at_capacity)
       and match skip.because {
+        :not_named => next.ticket.waits_for is not none
+        :handed_back => next.ticket.waits_for is none
         :offline => not agent.is_online
         :at_capacity =>
           agent.is_online and load_after(start, given, skip.agent_id) >= agent.capacity
@@ -66,19 +78,19 @@ pub spec fn are_in_turn(start: Roster, given: [Handout]) -> Bool {
   latest = given.last() else return true
   earlier = given[..given.size - 1]
   are_in_turn(start, earlier)
-    and is_next(start, earlier, latest.agent_id)
+    and is_next(start, earlier, latest.ticket, latest.agent_id)
     and explains_skips(start, earlier, latest)
 }
 
 // The tickets that are newly open are exactly those in `given`, each with its handout's agent.
 pub spec fn opens_just(start: Roster, given: [Handout], end: Roster) -> Bool {
   are_held = every handout in given {
-    end.open.get(handout.ticket_id) is some(held) and held.agent_id == handout.agent_id
+    end.open.get(handout.ticket.id) is some(held) and held.agent_id == handout.agent_id
   }
 
   are_held and every id: Int {
     is_new = end.open.has(id) and not start.open.has(id)
-    given.count(handout => handout.ticket_id == id) == if is_new { 1 } else { 0 }
+    given.count(handout => handout.ticket.id == id) == if is_new { 1 } else { 0 }
   }
 }
 
@@ -90,6 +102,25 @@ pub spec fn moves_just(start: Roster, given: [Handout], end: Roster) -> Bool {
         agent.place == place_after(start, given, id)
       } else {
         agent.place >= start.line.next_place + given.size
+      }
+    }
+  }
+}
+
+// None of the tickets still waits while an agent who may take it is online and has room.
+pub spec fn leaves_none_behind(tickets: [Waiting], end: Roster) -> Bool {
+  every ticket in tickets {
+    end.open.has(ticket.id)
+      or every id: Int { not (may_take(ticket, id) and is_available(end, [], id)) }
+  }
+}
+
+// Nobody got one of the tickets while an earlier one that they may take was waiting.
+pub spec fn serves_in_order(tickets: [Waiting], given: [Handout]) -> Bool {
+  every at, handout in given {
+    every position, earlier in tickets {
+      if not tickets[..position + 1].has(handout.ticket) and may_take(earlier, handout.agent_id) {
+        any before in given[..at] { before.ticket.id == earlier.id }
       }
     }
   }
@@ -113,7 +144,7 @@ pub spec fn is_after(start: Roster, given: [Handout], now: Roster) -> Bool {
 // A handout that's right for the team as it is now is right as the next of a batch.
 pub proof fn one_more(start: Roster, given: [Handout], now: Roster, next: Handout) {
   require is_after(start, given, now) and are_in_turn(start, given)
-  require is_next(now, [], next.agent_id) and explains_skips(now, [], next)
+  require is_next(now, [], next.ticket, next.agent_id) and explains_skips(now, [], next)
 
   claim are_in_turn(start, given + [next])
 
