@@ -8,6 +8,7 @@ limits src/main.stet
   // One file says which rows a statement can reach.
   only src/access may use server/tables
   only src/dispatch may use src/access.tickets_to_move, src/locked_team.LockedTeam.update
+  only src/dispatch may use src/access.agents_to_serve, src/access.assignments_to_count
   only src/history may use src/access.events_to_record
   only src/locked_team may use src/access.teams_to_lock
 

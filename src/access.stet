@@ -89,6 +89,10 @@ Assignments is tables.Shared { name = "assignment" }
 pub fn assignments(_: Lead) -> sql.Rows<Assignments> { Assignments.rows().read_only() }
 pub fn agents(_: Lead) -> sql.Rows<Agents> { Agents.rows().read_only() }
 
+// Everyone's, with no caller. package.stet lets only dispatch.stet call these.
+pub fn agents_to_serve() -> sql.Rows<Agents> { Agents.rows().read_only() }
+pub fn assignments_to_count() -> sql.Rows<Assignments> { Assignments.rows().read_only() }
+
 // A lead sees every agent, and an agent only themselves.
 pub fn visible_agents(user: AgentOrLead) -> sql.Rows<Agents> {
   everyone = Agents.rows().read_only()

@@ -184,5 +184,38 @@ pub Migrations is db.Schema {
           for each row when (new.moves <> old.moves) execute function check_move_is_recorded()
         """,
     ),
+
+    // Who may take a ticket. A hand-back outlasts its agent's place in the team, and a naming
+    // doesn't.
+    db.step(
+      "add_who_may_take",
+      """
+        alter table ticket
+          add waits_for bigint,
+          add handed_back_by bigint[] not null default '\{}',
+          add constraint named_only_while_waiting
+            check (waits_for is null or status = 'waiting') not valid,
+          add constraint not_given_back check (
+            agent_id <> all(handed_back_by) and waits_for <> all(handed_back_by)) not valid,
+          add constraint named_agent_is_in_team
+            foreign key (team_id, waits_for) references agent (team_id, id) not valid
+        """,
+    ),
+    db.step(
+      "validate_who_may_take",
+      """
+        alter table ticket
+          validate constraint named_only_while_waiting,
+          validate constraint not_given_back,
+          validate constraint named_agent_is_in_team
+        """,
+    ),
+    db.step(
+      "index_ticket_by_named_agent",
+      """
+        create index concurrently if not exists ticket_by_named_agent on ticket (waits_for)
+        where waits_for is not null
+        """,
+    ),
   ]
 }

@@ -9,7 +9,7 @@ import server/row
 import ./access
 import ./history
 import ./locked_team { LockedTeam, Moves }
-import ./roster { Roster, Waiting }
+import ./roster { Handout, Roster, Waiting }
 import ./routing { Message }
 import ./rules
 
@@ -53,7 +53,8 @@ fn offer_newcomer(edit tx: Tx, team: LockedTeam, id: Int) -> Location {
   saved = serve_queue(edit tx, team)
   location = locate(edit tx, id)
   if location.status == :waiting {
-    history.record(edit tx, id, :queued(history.Queued { because: saved.holdup(Waiting { id }) }))
+    ticket = row.required(tx.find<Waiting>(access.tickets_to_move(), id))
+    history.record(edit tx, id, :queued(history.Queued { because: saved.holdup(ticket) }))
   }
 
   location
@@ -77,28 +78,55 @@ fn add_ticket(edit tx: Tx, message: Message, team_id: Int?) -> Int {
 // long.
 const batch_size = 20
 
-fn oldest_waiting(edit tx: Tx, team: LockedTeam, most: Int) -> List<Int> {
-  tx.all<Int>("""
-    select id from {access.tickets_to_move()} where team_id = {team.id} and status = 'waiting'
+// The front of the queue, without the tickets that are only for agents who are offline or full. The
+// database doesn't count anyone's load until it meets a ticket that isn't for everyone.
+fn oldest_to_offer(edit tx: Tx, team: LockedTeam, most: Int) -> List<Waiting> {
+  tx.all<Waiting>("""
+    with available as (
+      select id from {access.agents_to_serve()}
+      where team_id = {team.id} and is_online and capacity > (
+        select count(*) from {access.assignments_to_count()}
+        where assignment.team_id = agent.team_id and assignment.agent_id = agent.id))
+    select id, waits_for, handed_back_by from {access.tickets_to_move()}
+    where team_id = {team.id} and status = 'waiting' and case
+      when waits_for is not null then waits_for in (select id from available)
+      when cardinality(handed_back_by) > 0 then not handed_back_by @> array(select id from available)
+      else true end
     order by id limit {most}
     """)
 }
 
+fn can_hand_out(edit tx: Tx, team: LockedTeam, saved: Roster) -> Bool {
+  saved.has_room() and not oldest_to_offer(edit tx, team, 1).is_empty()
+}
+
+// If an agent fills up, the rest of the tickets that were read may be for them alone. So this reads
+// again until the batch is full, for as long as that hands out any.
 fn serve_queue(edit tx: Tx, team: LockedTeam) -> Roster {
-  waiting = oldest_waiting(edit tx, team, batch_size).map(id => Waiting { id })
-  (moves, saved) = team.update(edit tx, roster => Moves { handouts: roster.assign_all(waiting) })
-  for given in moves.handouts {
-    tx.must_change("""
-      update {access.tickets_to_move()} set status = 'open', agent_id = {given.agent_id}
-      where id = {given.ticket.id} and status = 'waiting'
-      """)
+  var left = batch_size
+  loop {
+    waiting = oldest_to_offer(edit tx, team, left)
+    (moves, saved) = team.update(edit tx, roster => Moves { handouts: roster.assign_all(waiting) })
+    for given in moves.handouts { save_handout(edit tx, given) }
+    left -= moves.handouts.size
 
-    assigned = history.Assigned { agent_id: given.agent_id, skipped: given.skipped }
-    history.record(edit tx, given.ticket.id, :assigned(assigned))
+    if not can_hand_out(edit tx, team, saved) { return saved }
+    if left == 0 or moves.handouts.is_empty() {
+      drain_later(edit tx, team)
+      return saved
+    }
   }
+}
 
-  drain_later_if_needed(edit tx, team, saved)
-  saved
+fn save_handout(edit tx: Tx, given: Handout) {
+  tx.must_change("""
+    update {access.tickets_to_move()}
+    set status = 'open', agent_id = {given.agent_id}, waits_for = null
+    where id = {given.ticket.id} and status = 'waiting'
+    """)
+
+  assigned = history.Assigned { agent_id: given.agent_id, skipped: given.skipped }
+  history.record(edit tx, given.ticket.id, :assigned(assigned))
 }
 
 // Other modules change a roster through this, so that none can make room and leave tickets waiting.
@@ -164,10 +192,10 @@ pub fn remove_agent(edit tx: Tx, team: LockedTeam, agent_id: Int, by_account: In
 data Drains {}
 Drains is jobs_sql.Queue<Text> { name = "drains" }
 
+fn drain_later(edit tx: Tx, team: LockedTeam) { Drains {}.add(edit tx, "{team.id}", "") }
+
 fn drain_later_if_needed(edit tx: Tx, team: LockedTeam, saved: Roster) {
-  if not oldest_waiting(edit tx, team, 1).is_empty() and saved.has_room() {
-    Drains {}.add(edit tx, "{team.id}", "")
-  }
+  if can_hand_out(edit tx, team, saved) { drain_later(edit tx, team) }
 }
 
 pub fn run_drains() {

@@ -212,3 +212,66 @@ test "an agent who is being removed closes their ticket first, or not at all" {
     }
   })
 }
+
+// Adds this many tickets to team 1's queue, and starts no drain.
+fn add_waiting(count: Int, waits_for: Int? = none, handed_back_by: [Int] = []) {
+  scene.run_sql("""
+    insert into ticket (
+      channel, sender, subject, body, priority, status, team_id, waits_for, handed_back_by)
+    select 'mail', 'kim', '', '', 0, 'waiting', 1, {waits_for}::int8, {handed_back_by}::int8[]
+    from generate_series(1, {count})
+    """)
+}
+
+test "tickets that nobody can take hold up no others, and keep no job running" {
+  with_server(() => {
+    team = only_team()
+    (ann, bo) = (add_agent("ann", team, 2), add_agent("bo", team, 1))
+    ann.set_online(false)
+    add_waiting(1, handed_back_by: [bo.id])
+    add_waiting(50, waits_for: ann.id)
+    add_waiting(49, handed_back_by: [bo.id])
+
+    expect submit().int_at("agent_id") == bo.id
+    expect submit().text_at("status") == "waiting"
+    _ = bo.close(101)
+    expect becomes_true(1s, () => bo.open_tickets() == [102])
+    _ = bo.close(102)
+    wait(2s)
+    expect test_db.rows("select id from st_jobs").is_empty()
+
+    ann.set_online(true)
+    expect becomes_true(1s, () => ann.open_tickets() == [1, 2])
+    expect bo.open_tickets().is_empty()
+  })
+}
+
+test "tickets for agents who fill up partway through a batch hold up no others" {
+  with_server(() => {
+    team = only_team()
+    (ann, bo, cy) = (add_agent("ann", team, 1), add_agent("bo", team, 2), add_agent("cy", team, 1))
+    add_waiting(30, waits_for: ann.id)
+    add_waiting(30, handed_back_by: [cy.id])
+
+    expect submit().int_at("agent_id") == cy.id
+    expect ann.open_tickets() == [1] and bo.open_tickets() == [31, 32]
+  })
+}
+
+test "the database refuses a naming or a hand-back that doesn't fit the ticket, whoever writes it" {
+  with_server(() => {
+    _ = add_agent("ann", only_team(), 1)
+    _ = add_agent("bo", scene.add_team("tech"), 1)
+    for _ in 0..2 { _ = submit() }  // The first is Ann's, and the second waits.
+
+    tickets = access.tickets_to_move()
+    expect change_and_record("update {tickets} set waits_for = 2 where id = 2") == 1
+    expect change_and_record("update {tickets} set waits_for = 2 where id = 1") fails _
+    expect change_and_record("update {tickets} set waits_for = 3 where id = 2") fails _
+    for id in 1..=2 {
+      expect change_and_record(
+        "update {tickets} set handed_back_by = array[2] where id = {id}"
+      ) fails _
+    }
+  })
+}
