@@ -33,9 +33,10 @@ Every route but `GET /healthz` needs a bearer token. An account's role is `lead`
 |-|-|-|
 | `POST /tickets` | any role | Takes `channel` (`mail` or `web`), `sender`, `subject`, and optionally `body` and `priority`. Says where the ticket went |
 | `GET /tickets` | agent, lead | Lists tickets, oldest first. Narrow it by `status` (`triage`, `waiting`, `open` or `closed`), `team_id` and `agent_id` |
-| `GET /tickets/:id` | agent, lead | Shows a ticket, with its body |
+| `GET /tickets/:id` | agent, lead | Shows a ticket, with its body and the latest `transfer_reason` |
 | `POST /tickets/:id/close` | agent, lead | Closes an open ticket |
 | `POST /tickets/:id/send` | lead | Sends a ticket from triage to `team_id` |
+| `POST /tickets/:id/transfer` | agent, lead | Takes a `reason` of 1 to 500 characters, and exactly one of `team_id` and `"triage": true`. Says where the ticket went. A lead can transfer any ticket that isn't closed. Transferring an open ticket to its own team hands it back, so that its agent doesn't get it again |
 | `GET /tickets/:id/history` | lead | Says why it went where it did: the rule and the rules' version, why it waited, who was skipped and why |
 | `GET /rules`, `GET /rules/:version` | lead | Shows the rules, now or as they were |
 | `PUT /rules` | lead | Replaces the ordered `rules`, each with a `name`, a `condition` and a `team_id`. Gets 409 unless `version` is the current one. It accepts a reply of `GET /rules`, and ignores `saved_by` and `saved_at`. The list's order decides, and any `position`s that are given have to strictly rise along it, or it gets 400 |

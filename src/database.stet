@@ -217,5 +217,6 @@ pub Migrations is db.Schema {
         where waits_for is not null
         """,
     ),
+    db.step("add_transfer_reason", "alter table ticket add transfer_reason text"),
   ]
 }

@@ -12,6 +12,7 @@ import ./locked_team { LockedTeam, Moves }
 import ./roster { Handout, Roster, Waiting }
 import ./routing { Message }
 import ./rules
+import ./transfers { Standing }
 
 pub type Status = triage | waiting | open | closed
 pub Status is Json
@@ -130,7 +131,7 @@ fn save_handout(edit tx: Tx, given: Handout) {
 }
 
 // Other modules change a roster through this, so that none can make room and leave tickets waiting.
-// `change` isn't proved if it hands out a ticket or closes one.
+// `change` isn't proved if it hands out a ticket or releases one.
 pub fn update_roster(
   edit tx: Tx,
   team: LockedTeam,
@@ -145,14 +146,44 @@ pub fn update_roster(
   saved
 }
 
-// Fails with 409 unless one of the team's agents has the ticket open.
-pub fn close(edit tx: Tx, team: LockedTeam, id: Int, by_account: Int) -> Location {
+// Keeps the ticket where it is until the transaction ends, and returns its team, or none for
+// triage. Fails with 404 unless it's among `visible`.
+pub fn lock_team_of(edit tx: Tx, visible: sql.Rows<access.Tickets>, id: Int) -> LockedTeam? {
+  var team: LockedTeam? = none
+
+  // Until it's locked, the ticket can go to another team or agent, so each lock needs a new look.
+  loop {
+    match error.found(tx.find<Location>(visible, id)).team_id {
+      some(team_id) if team?.id == some(team_id) => return team
+      some(team_id) => team = locked_team.lock(edit tx, team_id)
+      none => if lock_in_triage(edit tx, id) { return none }
+    }
+  }
+}
+
+// Triage has no lock, so this takes the ticket's own. Returns false if the ticket has left.
+fn lock_in_triage(edit tx: Tx, id: Int) -> Bool {
+  tx.one<Int>("""
+    select id from {access.tickets_to_move()} where id = {id} and status = 'triage'
+    for no key update
+    """)
+    is not none
+}
+
+// Gives the ticket's agent that room again. Fails with 409 unless it's open in the team.
+fn release(edit tx: Tx, team: LockedTeam, id: Int) -> Roster {
   (_, saved) = team.update(edit tx, roster => {
-    roster.close(id)
-    Moves { closed: id }
+    roster.release(id)
+    Moves { released: id }
   })
 
   drain_later_if_needed(edit tx, team, saved)
+  saved
+}
+
+// Fails with 409 unless one of the team's agents has the ticket open.
+pub fn close(edit tx: Tx, team: LockedTeam, id: Int, by_account: Int) -> Location {
+  _ = release(edit tx, team, id)
   tx.must_change("update {access.tickets_to_move()} set status = 'closed' where id = {id}")
   history.record(edit tx, id, :closed(history.Closed { by_account }))
   locate(edit tx, id)
@@ -168,6 +199,40 @@ pub fn send_from_triage(edit tx: Tx, team: LockedTeam, id: Int, by_account: Int)
 
   history.record(edit tx, id, :sent_from_triage(history.Sent { team_id: team.id, by_account }))
   offer_newcomer(edit tx, team, id)
+}
+
+// `source` comes from `lock_team_of`. A `target` of none is triage.
+pub data Transfer { source: LockedTeam?, target: LockedTeam?, reason: Text, by_account: Int }
+
+pub fn transfer(edit tx: Tx, id: Int, order: Transfer) -> Location {
+  was = row.required(tx.find<Standing>(access.tickets_to_move(), id))
+  team_id = order.target?.id
+  ticket = transfers.requeue(was, team_id)
+  if was.status == :open and order.source is some(source) {
+    saved = release(edit tx, source, id)
+    if team_id == was.team_id and not saved.has_agent_for(ticket) {
+      fail error.conflict("no other agent in the team may take the ticket", code: "no_other_agent")
+    }
+  }
+
+  status: Status = if team_id is none { :triage } else { :waiting }
+  tx.must_change("""
+    update {access.tickets_to_move()}
+    set status = {status}, team_id = {team_id}, agent_id = null, waits_for = {ticket.waits_for},
+      handed_back_by = {ticket.handed_back_by}::int8[], transfer_reason = {order.reason}
+    where id = {id}
+    """)
+
+  history.record(edit tx, id, :transferred(history.Transferred {
+    by_account: order.by_account,
+    reason: order.reason,
+    from_team_id: was.team_id,
+    from_agent_id: was.agent_id,
+    to_team_id: team_id,
+    to_agent_id: ticket.waits_for,
+  }))
+
+  offer_newcomer(edit tx, order.target else return locate(edit tx, id), id)
 }
 
 // The agent's open tickets go back to the team's queue.

@@ -11,6 +11,7 @@ pub type Event =
   | matched_rule(Matched)
   | matched_no_rule(Unmatched)
   | sent_from_triage(Sent)
+  | transferred(Transferred)
   | queued(Queued)
   | assigned(Assigned)
   | agent_removed(Removed)
@@ -31,6 +32,18 @@ pub data Queued { because: Holdup }
 pub data Assigned { agent_id: Int, skipped: List<Skip> }
 pub data Removed { agent_id: Int, by_account: Int }
 pub data Closed { by_account: Int }
+
+// `from_agent_id` held the ticket, and `to_agent_id` was named for it. Triage has no team.
+pub data Transferred {
+  by_account: Int,
+  reason: Text,
+  from_team_id: Int?,
+  from_agent_id: Int?,
+  to_team_id: Int?,
+  to_agent_id: Int?,
+}
+
+pub Transferred is Json { writes_null = true }
 
 // Call this after each move, and before the ticket's next, or the database refuses the transaction.
 pub fn record(edit tx: Tx, ticket_id: Int, take event: Event) {

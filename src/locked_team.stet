@@ -43,8 +43,8 @@ fn roster_tables(edit rows: Roster, edit tables: db_group.Tables) {
 }
 
 // A change's own account of what it did to tickets, which `keep_rules` holds it to. It leaves out
-// those that go back to the queue because their agent left.
-pub data Moves { handouts: List<Handout> = [], closed: Int? = none }
+// those that go back to the queue because their agent left. `released` was closed or transferred.
+pub data Moves { handouts: List<Handout> = [], released: Int? = none }
 
 // Returns what `change` returns, and the roster as it's now stored.
 pub fn LockedTeam.update(
@@ -69,7 +69,7 @@ fn keep_rules(edit team: Roster, change: pure fn(edit Roster) -> Moves fails err
   claim if succeeds { turns.are_in_turn(old team, result.handouts) }
   claim if succeeds { turns.opens_just(old team, result.handouts, team) }
   claim if succeeds { turns.moves_just(old team, result.handouts, team) }
-  claim if succeeds and (old team).is_valid() { roster.keeps_open(old team, team, result.closed) }
+  claim if succeeds and (old team).is_valid() { roster.keeps_open(old team, team, result.released) }
 
   change(edit team)
 }

@@ -53,6 +53,7 @@ test "each role is refused the routes above it" {
       "GET /tickets",
       "GET /tickets/1",
       "POST /tickets/1/close",
+      "POST /tickets/1/transfer",
       "PATCH /agents/2",
     ] {
       expect status_of(form, route) == 403
@@ -74,6 +75,7 @@ fn set_up_agent(name: Str) -> Customer {
   _ = scene.set_rules([("subject contains \"{name}\"", team)])
   for _ in 0..3 { _ = scene.submit("For {name}") }
   _ = agent.client.get("/tickets?after={agent.client.get("/tickets?limit=1").text_at("next")}")
+  _ = scene.transfer(scene.submit("For {name}").int_at("id"), :triage, agent.client, "From {name}")
   agent.set_online(true)
   Customer {
     people: [agent.client],

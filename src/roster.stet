@@ -67,11 +67,11 @@ pub spec fn keeps_holders(earlier: Roster, later: Roster) -> Bool {
   }
 }
 
-// A ticket stays open unless it's the one that was closed, or its agent has left the team.
-pub spec fn keeps_open(earlier: Roster, later: Roster, closed: Int?) -> Bool {
+// A ticket stays open unless it's the one that was released, or its agent has left the team.
+pub spec fn keeps_open(earlier: Roster, later: Roster, released: Int?) -> Bool {
   every id: Int {
     if earlier.open.get(id) is some(held) {
-      later.open.has(id) == (closed != some(id) and later.agents.has(held.agent_id))
+      later.open.has(id) == (released != some(id) and later.agents.has(held.agent_id))
     }
   }
 }
@@ -295,7 +295,8 @@ pub fn Roster.assign_all(edit self, tickets: [Waiting]) -> List<Handout> {
 
 pub fn not_open() -> error.Error { error.conflict("the ticket isn't open", code: "not_open") }
 
-pub fn Roster.close(edit self, ticket_id: Int) {
+// The ticket is being closed or transferred.
+pub fn Roster.release(edit self, ticket_id: Int) {
   claim succeeds == (old @open).has(ticket_id)
   claim not @open.has(ticket_id) and identical(@agents, old @agents)
 

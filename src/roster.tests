@@ -36,9 +36,9 @@ test "an offline agent is skipped, and is next when they come back" {
 test "a full agent is skipped, and is next when they close a ticket" {
   var roster = team_of([1, 9, 9])
   expect roster.deal([1, 2, 3, 4]) == [1, 2, 3, 2]
-  roster.close(1)
+  roster.release(1)
   expect roster.deal([5, 6]) == [1, 3]
-  expect roster.close(1) fails error.Error { status: 409, .. }
+  expect roster.release(1) fails error.Error { status: 409, .. }
 }
 
 test "a handout says who was skipped, in the line's order, and why" {

@@ -113,6 +113,21 @@ pub fn send_to(team_id: Int, ticket_id: Int, by: TestClient = lead()) -> Reply {
   by.post("/tickets/{ticket_id}/send", json.object().put("team_id", team_id).finish())
 }
 
+pub type Destination = triage | team(Int)
+
+pub fn transfer(
+  ticket_id: Int,
+  to: Destination,
+  by: TestClient = lead(),
+  reason: Str = "Not mine",
+) -> Reply {
+  body = json.object().put("reason", reason)
+  by.post("/tickets/{ticket_id}/transfer", match to {
+    :triage => body.put("triage", true).finish()
+    :team(id) => body.put("team_id", id).finish()
+  })
+}
+
 // Returns the ticket's events as JSON, without their times.
 pub fn events_of(ticket_id: Int) -> List<Text> {
   reply = lead().get("/tickets/{ticket_id}/history")

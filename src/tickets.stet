@@ -28,6 +28,7 @@ pub fn add_routes(edit router: http.Router<Text>) {
   router.query("GET /tickets/:id/history", show_history)
   team_routes.change(edit router, "POST /tickets/:id/close", close)
   team_routes.change(edit router, "POST /tickets/:id/send", send_to_team)
+  team_routes.change(edit router, "POST /tickets/:id/transfer", transfer)
 }
 
 // A burst is judged a few tickets at a time, since the helper threads refuse work when too much is
@@ -69,7 +70,8 @@ fn list_tickets(user: AgentOrLead, search: Search, paging: owned.Wanted<100>) ->
   db.page<Summary>(rows, "id", paging.page())
 }
 
-data Ticket is Json, Row { summary: Flat<Summary>, body: Text }
+data Ticket is Row { summary: Flat<Summary>, body: Text, transfer_reason: Text? }
+Ticket is Json { writes_null = true }
 
 fn show_ticket(user: AgentOrLead, id: Int) -> Ticket {
   error.found(db.find<Ticket>(access.visible_tickets(user), id))
@@ -83,12 +85,8 @@ fn show_history(lead: Lead, edit tx: Tx, id: Int) -> History {
 }
 
 fn close(user: AgentOrLead, edit tx: Tx, id: Int) -> Location {
-  visible = access.visible_tickets(user)
-  ticket = error.found(tx.find<Location>(visible, id))
-  team = locked_team.lock(edit tx, ticket.team_id else fail roster.not_open())
-
-  // A ticket never leaves its team, but may have gone to another agent while this waited.
-  _ = error.found(tx.find<Location>(visible, id))
+  team =
+    dispatch.lock_team_of(edit tx, access.visible_tickets(user), id) else fail roster.not_open()
   dispatch.close(edit tx, team, id, access.account_id(user.caller.id))
 }
 
@@ -98,4 +96,30 @@ fn send_to_team(lead: Lead, edit tx: Tx, id: Int, to: Destination) -> Location {
   _ = error.found(tx.find<Location>(access.tickets(lead), id))
   team = locked_team.lock(edit tx, to.team_id)
   dispatch.send_from_triage(edit tx, team, id, access.account_id(lead.id))
+}
+
+type Reason = Text where 1 <= it.char_count() <= 500
+
+data NewTransfer is Json { reason: Reason, team_id: Int? = none, triage: Bool? = none }
+
+fn transfer(user: AgentOrLead, edit tx: Tx, id: Int, new: NewTransfer) -> Location {
+  destinations = [new.team_id is not none, new.triage is not none]
+  if destinations.count(is_given => is_given) != 1 or new.triage == some(false) {
+    fail error.bad_request(`give exactly one of team_id and "triage": true`)
+  }
+
+  source = dispatch.lock_team_of(edit tx, access.visible_tickets(user), id)
+  target = if new.team_id is some(team_id) {
+    some(locked_team.lock(edit tx, team_id))
+  } else {
+    none
+  }
+
+  by_account = access.account_id(user.caller.id)
+  dispatch.transfer(edit tx, id, dispatch.Transfer {
+    source,
+    target,
+    reason: new.reason,
+    by_account,
+  })
 }
