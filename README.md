@@ -36,7 +36,7 @@ Every route but `GET /healthz` needs a bearer token. An account's role is `lead`
 | `GET /tickets/:id` | agent, lead | Shows a ticket, with its body and the latest `transfer_reason` |
 | `POST /tickets/:id/close` | agent, lead | Closes an open ticket |
 | `POST /tickets/:id/send` | lead | Sends a ticket from triage to `team_id` |
-| `POST /tickets/:id/transfer` | agent, lead | Takes a `reason` of 1 to 500 characters, and exactly one of `team_id` and `"triage": true`. Says where the ticket went. A lead can transfer any ticket that isn't closed. Transferring an open ticket to its own team hands it back, so that its agent doesn't get it again |
+| `POST /tickets/:id/transfer` | agent, lead | Takes a `reason` of 1 to 500 characters, and exactly one of `team_id`, `agent_id` and `"triage": true`. Says where the ticket went. A lead can transfer any ticket that isn't closed, and only a lead can name an agent. The ticket then waits for that agent alone, and shows them as `waits_for`. Transferring an open ticket to its own team hands it back, so that its agent doesn't get it again |
 | `GET /tickets/:id/history` | lead | Says why it went where it did: the rule and the rules' version, why it waited, who was skipped and why |
 | `GET /rules`, `GET /rules/:version` | lead | Shows the rules, now or as they were |
 | `PUT /rules` | lead | Replaces the ordered `rules`, each with a `name`, a `condition` and a `team_id`. Gets 409 unless `version` is the current one. It accepts a reply of `GET /rules`, and ignores `saved_by` and `saved_at`. The list's order decides, and any `position`s that are given have to strictly rise along it, or it gets 400 |
@@ -45,7 +45,7 @@ Every route but `GET /healthz` needs a bearer token. An account's role is `lead`
 | `GET /teams/:id` | lead | Shows its agents and their loads, beginning with the one whose turn it is |
 | `POST /teams/:id/agents` | lead | Adds `account_id` to the team, with a `capacity` and optionally `is_online` |
 | `PATCH /agents/:id` | agent, lead | Sets `is_online`. A lead can also set `capacity` |
-| `DELETE /agents/:id` | lead | Takes an agent out of their team, and returns their open tickets to its queue |
+| `DELETE /agents/:id` | lead | Takes an agent out of their team, and leaves the tickets that they held or were named for in its queue |
 | `POST /accounts` | lead | Adds an account, with a `name` and a `role` |
 | `GET /accounts` | lead | Lists accounts by `id`, with `name`, `role`, `has_token` and `token_issued_by`. That's the account that issued the current token, or null if there's none or it wasn't recorded |
 | `POST /accounts/:id/token` | lead | Issues a token, which ends the account's last one. Account 1 gets 409, since its only token is `ADMIN_TOKEN` |

@@ -48,11 +48,15 @@ fn add_agent(lead: Lead, edit tx: Tx, team_id: Int, new: NewAgent) -> Created<Ag
   Created(state_of(id, team, saved))
 }
 
+// Fails with 404 unless the account is in a team, and the caller can see that.
+pub fn team_of(user: AgentOrLead, edit tx: Tx, id: Int) -> Int {
+  error.found(tx.one<Int>("select team_id from {access.visible_agents(user)} where id = {id}"))
+}
+
 data Changes is Json { capacity: Capacity? = none, is_online: Bool? = none }
 
 fn change_agent(user: AgentOrLead, edit tx: Tx, id: Int, changes: Changes) -> AgentState {
-  team_id =
-    error.found(tx.one<Int>("select team_id from {access.visible_agents(user)} where id = {id}"))
+  team_id = team_of(user, edit tx, id)
   if changes.capacity is not none and not access.is_lead(user) {
     fail error.forbidden("only a lead can set a capacity")
   }

@@ -218,5 +218,18 @@ pub Migrations is db.Schema {
         """,
     ),
     db.step("add_transfer_reason", "alter table ticket add transfer_reason text"),
+
+    // Naming an agent for a ticket, or ending that, needs an event too.
+    db.step(
+      "count_namings_as_moves",
+      """
+        create or replace function count_move() returns trigger language plpgsql as $$
+        begin
+          new.moves := old.moves + ((new.status, new.team_id, new.agent_id, new.waits_for)
+            is distinct from (old.status, old.team_id, old.agent_id, old.waits_for))::int;
+          return new;
+        end $$
+        """,
+    ),
   ]
 }

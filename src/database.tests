@@ -98,13 +98,14 @@ test "a waiting ticket can't go to triage or to another team with nothing in its
   })
 }
 
-// Between them, these change each of a ticket's status, team and agent, alone and together.
+// Between them, these change a ticket's status, team, agent and named agent, alone and together.
 table Move      | ticket_id: Int {
   other_agent   | 1
   reopen        | 1
   close         | 2
   other_team    | 3
   to_triage     | 3
+  name_agent    | 3
   out_of_triage | 4
 }
 
@@ -116,6 +117,7 @@ fn Move.make(self, edit tx: db.Tx) {
     :close => "update ticket set status = 'closed' where id = 2"
     :other_team => "update ticket set team_id = 2 where id = 3"
     :to_triage => "update ticket set status = 'triage', team_id = null where id = 3"
+    :name_agent => "update ticket set waits_for = 2 where id = 3"
     :out_of_triage => "update ticket set status = 'waiting', team_id = 2 where id = 4"
   })
 }
@@ -138,7 +140,10 @@ fn Sequel.make(self, edit tx: db.Tx, id: Int) {
   }
 
   if self is :records_only_a_next_move | :records_it_but_not_next | :records_it_and_next {
-    tx.execute("update ticket set status = 'waiting', team_id = 3, agent_id = null where id = {id}")
+    tx.execute("""
+      update ticket set status = 'waiting', team_id = 3, agent_id = null, waits_for = null
+      where id = {id}
+      """)
   }
 
   match self {
@@ -151,7 +156,7 @@ fn Sequel.make(self, edit tx: db.Tx, id: Int) {
 }
 
 fn locations() -> List<Text> {
-  column("select concat_ws(' ', status, team_id, agent_id) from ticket order by id")
+  column("select concat_ws(' ', status, team_id, agent_id, waits_for) from ticket order by id")
 }
 
 test "a move is saved just if it has an event of its own, whoever makes it" {
@@ -195,5 +200,36 @@ test "a ticket from before moves were counted can move, and its old events excus
     expect run_sql("update ticket set status = 'waiting', team_id = 1") fails _
     expect scene.send_to(1, 1).text_at("status") == "waiting"
     expect events_of(1).size == 3
+  })
+}
+
+test "an open ticket from before transfers has none, and is transferred once under one key" {
+  old_rows: [Sql] = [
+    "insert into team (name, next_place) values ('billing', 1)",
+    "insert into account (name, role) values ('ann', 'agent')",
+    "insert into agent (id, team_id, capacity, is_online, place) values (2, 1, 1, true, 0)",
+    """
+      with added as (
+        insert into ticket (channel, sender, subject, body, priority, status, team_id, agent_id)
+        values ('mail', 'kim', 'Help', '', 0, 'open', 1, 2) returning *)
+      insert into assignment select id, team_id, agent_id from added
+      """,
+    `insert into ticket_event (ticket_id, event) values (1, '{"event":"assigned","agent_id":2,"skipped":[]}')`,
+  ]
+
+  test_db.run(main.main, Migrations.steps[..16], inserts: old_rows, () => {
+    ann = scene.with_token("ann", lead().post("/accounts/2/token", "").text_at("token"))
+    shown = ann.get("/tickets/1")
+    expect shown.json_at("waits_for") == "null" and shown.json_at("transfer_reason") == "null"
+
+    for _ in 0..2 {
+      expect scene.transfer(1, :triage, ann.with_header("idempotency-key", "once")).body
+        == `{"id":1,"status":"triage","team_id":null,"agent_id":null}`
+    }
+
+    expect events_of(1) == [
+      `{"event":"assigned","agent_id":2,"skipped":[]}`,
+      `{"event":"transferred","by_account":2,"reason":"Not mine","from_team_id":1,"from_agent_id":2,"to_team_id":null,"to_agent_id":null}`,
+    ]
   })
 }

@@ -201,13 +201,19 @@ pub fn send_from_triage(edit tx: Tx, team: LockedTeam, id: Int, by_account: Int)
   offer_newcomer(edit tx, team, id)
 }
 
-// `source` comes from `lock_team_of`. A `target` of none is triage.
-pub data Transfer { source: LockedTeam?, target: LockedTeam?, reason: Text, by_account: Int }
+// `source` comes from `lock_team_of`. A `target` of none is triage, and `named` is its agent.
+pub data Transfer {
+  source: LockedTeam?,
+  target: LockedTeam?,
+  named: Int?,
+  reason: Text,
+  by_account: Int,
+}
 
 pub fn transfer(edit tx: Tx, id: Int, order: Transfer) -> Location {
   was = row.required(tx.find<Standing>(access.tickets_to_move(), id))
   team_id = order.target?.id
-  ticket = transfers.requeue(was, team_id)
+  ticket = transfers.requeue(was, team_id, order.named)
   if was.status == :open and order.source is some(source) {
     saved = release(edit tx, source, id)
     if team_id == was.team_id and not saved.has_agent_for(ticket) {
@@ -235,11 +241,12 @@ pub fn transfer(edit tx: Tx, id: Int, order: Transfer) -> Location {
   offer_newcomer(edit tx, order.target else return locate(edit tx, id), id)
 }
 
-// The agent's open tickets go back to the team's queue.
+// The agent's open tickets go back to the team's queue, and those that waited for them stay in it.
 pub fn remove_agent(edit tx: Tx, team: LockedTeam, agent_id: Int, by_account: Int) {
   returned = tx.execute_all<Int>("""
-    update {access.tickets_to_move()} set status = 'waiting', agent_id = null
-    where agent_id = {agent_id} and status = 'open' and team_id = {team.id} returning id
+    update {access.tickets_to_move()} set status = 'waiting', agent_id = null, waits_for = null
+    where team_id = {team.id} and (agent_id = {agent_id} and status = 'open' or waits_for = {agent_id})
+    returning id
     """)
 
   history.record_for_each(edit tx, returned, :agent_removed(history.Removed {

@@ -113,7 +113,7 @@ pub fn send_to(team_id: Int, ticket_id: Int, by: TestClient = lead()) -> Reply {
   by.post("/tickets/{ticket_id}/send", json.object().put("team_id", team_id).finish())
 }
 
-pub type Destination = triage | team(Int)
+pub type Destination = triage | team(Int) | agent(Int)
 
 pub fn transfer(
   ticket_id: Int,
@@ -125,6 +125,7 @@ pub fn transfer(
   by.post("/tickets/{ticket_id}/transfer", match to {
     :triage => body.put("triage", true).finish()
     :team(id) => body.put("team_id", id).finish()
+    :agent(id) => body.put("agent_id", id).finish()
   })
 }
 

@@ -9,9 +9,10 @@ import server/owned
 import server/slots
 import server/verbs { Verbs }
 import ./access { AgentOrLead, Lead }
+import ./agents
 import ./dispatch { Location, Status }
 import ./history
-import ./locked_team
+import ./locked_team { LockedTeam }
 import ./roster
 import ./routing { Channel, Message }
 import ./rules { Verdict }
@@ -50,6 +51,7 @@ data Summary is Row {
   status: Status,
   team_id: Int?,
   agent_id: Int?,
+  waits_for: Int?,
   channel: Channel,
   sender: Text,
   subject: Text,
@@ -100,26 +102,43 @@ fn send_to_team(lead: Lead, edit tx: Tx, id: Int, to: Destination) -> Location {
 
 type Reason = Text where 1 <= it.char_count() <= 500
 
-data NewTransfer is Json { reason: Reason, team_id: Int? = none, triage: Bool? = none }
+data NewTransfer is Json {
+  reason: Reason,
+  team_id: Int? = none,
+  agent_id: Int? = none,
+  triage: Bool? = none,
+}
 
 fn transfer(user: AgentOrLead, edit tx: Tx, id: Int, new: NewTransfer) -> Location {
-  destinations = [new.team_id is not none, new.triage is not none]
+  destinations = [new.team_id is not none, new.agent_id is not none, new.triage is not none]
   if destinations.count(is_given => is_given) != 1 or new.triage == some(false) {
-    fail error.bad_request(`give exactly one of team_id and "triage": true`)
+    fail error.bad_request(`give exactly one of team_id, agent_id and "triage": true`)
+  }
+
+  if new.agent_id is not none and not access.is_lead(user) {
+    fail error.forbidden("only a lead can name an agent")
   }
 
   source = dispatch.lock_team_of(edit tx, access.visible_tickets(user), id)
-  target = if new.team_id is some(team_id) {
-    some(locked_team.lock(edit tx, team_id))
-  } else {
-    none
-  }
-
-  by_account = access.account_id(user.caller.id)
+  target = lock_target(user, edit tx, new)
   dispatch.transfer(edit tx, id, dispatch.Transfer {
     source,
     target,
+    named: new.agent_id,
     reason: new.reason,
-    by_account,
+    by_account: access.account_id(user.caller.id),
   })
+}
+
+// Returns none for triage.
+fn lock_target(user: AgentOrLead, edit tx: Tx, new: NewTransfer) -> LockedTeam? {
+  if new.team_id is some(team_id) { return locked_team.lock(edit tx, team_id) }
+
+  named = try new.agent_id
+  team_id = agents.team_of(user, edit tx, named)
+  team = locked_team.lock(edit tx, team_id)
+
+  // They may have left it just before it was locked.
+  if agents.team_of(user, edit tx, named) != team.id { fail error.not_found() }
+  team
 }

@@ -11,16 +11,27 @@ pub data Standing is Row {
   status: Status,
   team_id: Int?,
   agent_id: Int?,
+  waits_for: Int?,
   handed_back_by: List<Int>,
 }
 
 // Returns the ticket as it will wait in that team's queue, or in triage if there's no team.
-pub fn requeue(ticket: Standing, team_id: Int?) -> Waiting {
+// `named` is one of that team's agents.
+pub fn requeue(ticket: Standing, team_id: Int?, named: Int?) -> Waiting {
   if ticket.status == :closed { fail error.conflict("the ticket is closed", code: "closed") }
-  if team_id != ticket.team_id { return Waiting { id: ticket.id } }
+  if team_id != ticket.team_id { return Waiting { id: ticket.id, waits_for: named } }
 
-  holder = ticket.agent_id else fail no_change()
-  Waiting { id: ticket.id, handed_back_by: ticket.handed_back_by + [holder] }
+  var handed_back_by = copy ticket.handed_back_by
+  if named is some(agent_id) {
+    if named == ticket.agent_id or named == ticket.waits_for { fail no_change() }
+    handed_back_by.retain(other => other != agent_id)
+  } else if ticket.agent_id is some(holder) {
+    handed_back_by.push(holder)
+  } else if ticket.waits_for is none {
+    fail no_change()
+  }
+
+  Waiting { id: ticket.id, waits_for: named, handed_back_by }
 }
 
 fn no_change() -> error.Error {

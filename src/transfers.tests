@@ -93,6 +93,95 @@ test "a lead hands a ticket back for its agent, and that outlasts their leaving 
   })
 }
 
+test "a lead names the agent who handed a ticket back, and only those who get a ticket move" {
+  with_two_teams(() => {
+    (ann, bo, cy) =
+      (add_agent("ann", billing, 2), add_agent("bo", billing, 2), add_agent("cy", billing, 2))
+    for _ in 0..3 { _ = submit() }
+
+    _ = transfer(1, :team(billing), ann.client)
+    expect last_event(1)
+      == `{"event":"assigned","agent_id":3,"skipped":[{"agent_id":2,"because":"handed_back"}]}`
+    expect line_of(billing) == [ann.id, cy.id, bo.id]
+    expect submit().int_at("agent_id") == ann.id and line_of(billing) == [cy.id, bo.id, ann.id]
+
+    expect transfer(1, :agent(ann.id)).int_at("agent_id") == ann.id
+    expect events_of(1).last_items(2) == [
+      `{"event":"transferred","by_account":1,"reason":"Not mine","from_team_id":1,"from_agent_id":3,"to_team_id":1,"to_agent_id":2}`,
+      `{"event":"assigned","agent_id":2,"skipped":[{"agent_id":4,"because":"not_named"},{"agent_id":3,"because":"not_named"}]}`,
+    ]
+
+    expect line_of(billing) == [cy.id, bo.id, ann.id]
+  })
+}
+
+test "a ticket waits for its named agent, until they get it or are removed" {
+  with_two_teams(() => {
+    (ann, bo) = (add_agent("ann", billing, 1), add_agent("bo", billing, 1))
+    bo.set_online(false)
+    _ = submit()
+
+    expect transfer(1, :agent(bo.id)).body
+      == `{"id":1,"status":"waiting","team_id":1,"agent_id":null}`
+    expect last_event(1) == queued("all_offline") and bo.client.get("/tickets/1").status() == 404
+    expect lead().get("/tickets/1").int_at("waits_for") == bo.id
+    expect lead().get("/tickets").int_at("items.0.waits_for") == bo.id
+    expect submit().int_at("agent_id") == ann.id and submit().text_at("status") == "waiting"
+
+    bo.set_online(true)
+    expect bo.comes_to_hold([1]) and bo.client.get("/tickets/1").json_at("waits_for") == "null"
+    expect transfer(2, :agent(bo.id)).text_at("status") == "waiting" and ann.comes_to_hold([3])
+    _ = ann.close(3)
+    wait(2s)
+    expect ann.open_tickets().is_empty()
+
+    _ = lead().delete("/agents/{bo.id}")
+    expect ann.comes_to_hold([1])
+    _ = ann.close(1)
+    expect ann.comes_to_hold([2])
+    expect events_of(2).last_items(4) == [
+      `{"event":"transferred","by_account":1,"reason":"Not mine","from_team_id":1,"from_agent_id":2,"to_team_id":1,"to_agent_id":3}`,
+      queued("all_online_are_full"),
+      `{"event":"agent_removed","agent_id":3,"by_account":1}`,
+      `{"event":"assigned","agent_id":2,"skipped":[]}`,
+    ]
+  })
+}
+
+test "transferring a ticket to its own team ends a naming, and leaves others' hand-backs" {
+  with_two_teams(() => {
+    (ann, bo) = (add_agent("ann", billing, 1), add_agent("bo", billing, 0))
+    _ = submit()
+    _ = transfer(1, :team(billing), ann.client)
+    expect transfer(1, :agent(bo.id)).status() == 200
+    expect transfer(1, :agent(bo.id)).text_at("code") == "no_change"
+
+    expect transfer(1, :team(billing)).text_at("status") == "waiting"
+    expect lead().get("/tickets/1").json_at("waits_for") == "null"
+    expect add_agent("cy", billing, 1).comes_to_hold([1])
+  })
+}
+
+test "500 tickets that wait for an offline agent hold up no others" {
+  set_time_limit(2m)
+  with_two_teams(() => {
+    (ann, bo) = (add_agent("ann", billing, 1), add_agent("bo", billing, 1))
+    ann.set_online(false)
+    scene.run_sql("""
+      insert into ticket (channel, sender, subject, body, priority, status)
+      select 'mail', 'kim', 'Spam', '', 0, 'triage' from generate_series(1, 500)
+      """)
+
+    for id in 1..=500 { expect transfer(id, :agent(ann.id)).status() == 200 }
+    expect submit().body == `{"id":501,"status":"open","team_id":1,"agent_id":3}`
+    expect submit().text_at("status") == "waiting"
+    _ = bo.close(501)
+    expect bo.comes_to_hold([502])
+    ann.set_online(true)
+    expect ann.comes_to_hold([1])
+  })
+}
+
 fn all_rows() -> List<Text> {
   test_db.rows("""
     select to_json(ticket)::text from ticket union all select to_json(agent)::text from agent
@@ -119,6 +208,7 @@ test "a transfer that is refused changes nothing" {
       `{"reason":"Why"}`,
       `{"reason":"Why","team_id":null}`,
       `{"reason":"Why","team_id":2,"triage":true}`,
+      `{"reason":"Why","team_id":2,"agent_id":3}`,
       `{"reason":"Why","triage":false}`,
       `{"reason":"Why","team_id":2,"triage":false}`,
     ] {
@@ -127,6 +217,9 @@ test "a transfer that is refused changes nothing" {
 
     expect transfer(3, :triage, reason: "é".repeat(501)).status() == 400
     expect transfer(3, :triage, form.client).status() == 403
+    expect transfer(3, :agent(bo.id), ann.client).status() == 403
+    for id in [1, form.id, 99] { expect transfer(3, :agent(id)).status() == 404 }
+    expect transfer(3, :agent(ann.id)).status() == 409
     for id in [2, 4, 5, 99] { expect transfer(id, :team(tech), ann.client).status() == 404 }
     expect transfer(3, :team(99), ann.client).status() == 404
     for by in [ann.client, lead()] { expect transfer(1, :team(tech), by).status() == 409 }
