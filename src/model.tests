@@ -6,7 +6,7 @@ import keys
 import random
 import server/scenarios { wait }
 import server/test_db
-import ./scene { Account, lead, with_server }
+import ./scene { Account, Destination, lead, with_server }
 
 with scenarios
 with Keys, keys.KeyChecks = scene.server_keys()
@@ -14,7 +14,23 @@ with Keys, keys.KeyChecks = scene.server_keys()
 data Agent { id: Int, team: Int, capacity: Int, is_online: Bool }
 
 // A team or an agent of 0 means none. `history` has each event's JSON, without its time.
-data Ticket { team: Int = 0, agent: Int = 0, is_closed: Bool = false, history: List<Text> = [] }
+data Ticket {
+  team: Int = 0,
+  agent: Int = 0,
+  named: Int = 0,
+  handed_back: Set<Int> = Set(),
+  is_closed: Bool = false,
+  history: List<Text> = [],
+}
+
+fn Ticket.is_for(self, agent: Agent) -> Bool {
+  agent.team == @team
+    and if @named != 0 { agent.id == @named } else { not @handed_back.has(agent.id) }
+}
+
+fn or_null(id: Int) -> Int? {
+  if id == 0 { none } else { id }
+}
 
 fn event(name: Str) -> json.Writer { json.object().put("event", name) }
 
@@ -53,16 +69,25 @@ fn Inbox.drain(edit self) {
   for at in 0..@tickets.size {
     if @tickets[at].agent != 0 { continue }
     turn = @agents.find_where(agent => {
-      agent.team == @tickets[at].team and agent.is_online and @held_by(agent.id) < agent.capacity
+      @tickets[at].is_for(agent) and agent.is_online and @held_by(agent.id) < agent.capacity
     }) else continue
 
     skipped = @agents[..turn].filter(ahead => ahead.team == @tickets[at].team).map(ahead => Skip {
       agent_id: ahead.id,
-      because: if ahead.is_online { "at_capacity" } else { "offline" },
+      because: if @tickets[at].named != 0 {
+        "not_named"
+      } else if @tickets[at].handed_back.has(ahead.id) {
+        "handed_back"
+      } else if ahead.is_online {
+        "at_capacity"
+      } else {
+        "offline"
+      },
     })
 
     agent = @agents.remove(turn)
     @tickets[at].agent = agent.id
+    @tickets[at].named = 0
     @tickets[at].record(event("assigned").put("agent_id", agent.id).put("skipped", skipped))
     @agents.push(agent)
   }
@@ -79,7 +104,7 @@ fn Ticket.text(self) -> Text {
     "triage"
   }
 
-  "{status} {@team} {@agent}"
+  "{status} {@team} {@agent} {@named}"
 }
 
 fn Inbox.set_rules(edit self, rules: [Rule]) {
@@ -115,7 +140,7 @@ fn Inbox.offer(edit self, at: Int, team: Int) {
   @drain()
   if @tickets[at].agent != 0 { return }
 
-  members = @agents.filter(agent => agent.team == team)
+  members = @agents.filter(agent => @tickets[at].is_for(agent))
   because = if members.is_empty() {
     "no_agents"
   } else if members.all(agent => not agent.is_online) {
@@ -146,6 +171,68 @@ fn Inbox.send(edit self, at: Int, team: Int, by: Account) {
   @offer(at, team)
 }
 
+data Transferred {
+  event: Text = "transferred",
+  by_account: Int,
+  reason: Text,
+  from_team_id: Int?,
+  from_agent_id: Int?,
+  to_team_id: Int?,
+  to_agent_id: Int?,
+}
+
+Transferred is Json { writes_null = true }
+
+fn Inbox.status_of_transfer(self, ticket: Ticket, to: Destination, by: Account) -> Int {
+  if @agents.any(agent => agent.id == by.id) {
+    if to is :agent(_) { return 403 }
+    if ticket.agent != by.id { return 404 }
+  }
+
+  is_refused = ticket.is_closed or match to {
+    :triage => ticket.team == 0
+    :agent(id) => id == ticket.agent or id == ticket.named
+    :team(id) if id != ticket.team => false
+    :team(_) if ticket.agent == 0 => ticket.named == 0
+    :team(id) => @agents.all(other => {
+      other.team != id or other.id == ticket.agent or ticket.handed_back.has(other.id)
+    })
+  }
+
+  if is_refused { 409 } else { 200 }
+}
+
+fn Inbox.transfer(edit self, at: Int, to: Destination, by: Account) {
+  status = @status_of_transfer(@tickets[at], to, by)
+  reason = "Step {@tickets[at].history.size}"
+  expect scene.transfer(at + 1, to, by.client, reason).status() == status
+  if status != 200 { return }
+
+  (team, named) = match to {
+    :triage => (0, 0)
+    :team(id) => (id, 0)
+    :agent(id) => (@agents.first_where(agent => agent.id == id)?.team else 0, id)
+  }
+
+  edit ticket = @tickets[at]
+  ticket.history.push(json.encode(Transferred {
+    by_account: by.id,
+    reason,
+    from_team_id: or_null(ticket.team),
+    from_agent_id: or_null(ticket.agent),
+    to_team_id: or_null(team),
+    to_agent_id: or_null(named),
+  }))
+
+  if to == :team(ticket.team) and ticket.agent != 0 { _ = ticket.handed_back.add(ticket.agent) }
+  if team != ticket.team { ticket.handed_back = Set() }
+  _ = ticket.handed_back.swap_remove(named)
+  ticket.team = team
+  ticket.agent = 0
+  ticket.named = named
+  if team != 0 { @offer(at, team) }
+}
+
 fn Inbox.set_capacity(edit self, at: Int, capacity: Int) {
   fits = capacity >= @held_by(@agents[at].id)
   expect scene.set_capacity(@agents[at].id, capacity).status() == if fits { 200 } else { 409 }
@@ -163,8 +250,9 @@ fn Inbox.move(edit self, at: Int, team: Int, by: Account) {
   agent = @agents.remove(at)
   expect by.client.delete("/agents/{agent.id}").status() == 204
   for edit ticket in @tickets {
-    if ticket.agent != agent.id or ticket.is_closed { continue }
+    if (ticket.agent != agent.id and ticket.named != agent.id) or ticket.is_closed { continue }
     ticket.agent = 0
+    ticket.named = 0
     ticket.record(event("agent_removed").put("agent_id", agent.id).put("by_account", by.id))
   }
 
@@ -181,9 +269,10 @@ fn Inbox.join(edit self, agent: Agent) {
 fn Inbox.compare(edit self) {
   @drain()
   wait(1s)
-  stored = test_db.rows(
-    "select concat_ws(' ', status, coalesce(team_id, 0), coalesce(agent_id, 0)) from ticket order by id"
-  )
+  stored = test_db.rows("""
+    select concat_ws(' ', status, coalesce(team_id, 0), coalesce(agent_id, 0), coalesce(waits_for, 0))
+    from ticket order by id
+    """)
 
   expect stored.size == @tickets.size
   for at, ticket in @tickets { expect stored[at][0] == some(ticket.text()) }
@@ -198,10 +287,11 @@ fn Inbox.take_a_step(
   edit rng: random.Rng,
   leads: [Account],
   accounts: Map<Int, Account>,
+  transfer_weight: Int,
 ) {
   (agent, ticket, team) = (rng.below(@agents.size), rng.below(@tickets.size), 1 + rng.below(2))
   by = leads[rng.below(leads.size)]
-  match rng.below(17) {
+  match rng.below(17 + transfer_weight) {
     0..=5 => @submit(rng.below(4) > 0, rng.below(5))
     6..=8 => {
       id = @agents[agent].id
@@ -216,13 +306,28 @@ fn Inbox.take_a_step(
     11 | 12 => @set_capacity(agent, rng.below(4))
     13 | 14 => @toggle_online(agent)
     15 => @set_rules(if rng.below(4) == 0 { Rule.all.reversed() } else { Rule.all })
-    else => @move(agent, team, by)
+    16 => @move(agent, team, by)
+    else => {
+      // It's often the oldest that's open, so that one ticket is transferred many times.
+      oldest = @tickets.find_where(each => each.agent != 0 and not each.is_closed)
+      at = if rng.below(3) == 0 { ticket } else { oldest else ticket }
+      to: Destination = match rng.below(7) {
+        0 => :triage
+        1 => :team(team)
+        2..=4 => :team(max(@tickets[at].team, 1))
+        else => :agent(@agents[agent].id)
+      }
+
+      asker = accounts.get(@tickets[at].agent) else accounts[@agents[agent].id]
+      @transfer(at, to, if rng.below(3) == 0 { asker } else { by })
+    }
   }
 }
 
 test "the server agrees with a plain model" {
   set_time_limit(3m)
-  var rng = random.new(each(1, 2, 3, 4))
+  (seed, transfer_weight) = each((1, 7), (2, 7), (3, 7), (4, 7), (5, 25), (6, 25))
+  var rng = random.new(seed)
   with_server(() => {
     for name in ["billing", "general"] { _ = scene.add_team(name) }
     leads = [Account { id: 1, client: lead() }, scene.add_account("lee", "lead")]
@@ -237,8 +342,8 @@ test "the server agrees with a plain model" {
 
     inbox.submit(true, 3)
     inbox.compare()
-    for _ in 0..130 {
-      inbox.take_a_step(edit rng, leads, accounts)
+    for _ in 0..185 {
+      inbox.take_a_step(edit rng, leads, accounts, transfer_weight)
       inbox.compare()
     }
 
