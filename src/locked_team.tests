@@ -46,13 +46,15 @@ fn expect_prompt_answer() {
 }
 
 // Every route that changes a team, with its status the first time and each time after that.
-table Change | first: Int | again: Int {
-  submit     | 201        | 201
-  close      | 200        | 409
-  send       | 200        | 409
-  join       | 201        | 409
-  go_offline | 200        | 200
-  leave      | 204        | 404
+table Change   | first: Int | again: Int {
+  submit       | 201        | 201
+  close        | 200        | 409
+  send         | 200        | 409
+  join         | 201        | 409
+  go_offline   | 200        | 200
+  leave        | 204        | 404
+  transfer_in  | 200        | 409
+  transfer_out | 200        | 409
 }
 
 test "requests that wait for one team hold up no other, and each is answered in the end" {
@@ -61,6 +63,7 @@ test "requests that wait for one team hold up no other, and each is answered in 
     busy = add_busy_and_quiet_teams()
     (ann, bo) = (add_agent("ann", busy, 1), scene.add_account("bo", "agent"))
     (open, in_triage) = (submit().int_at("id"), submit("Triage").int_at("id"))
+    quiet = submit("Quiet")
 
     // The server has 16 connections.
     replies = burst_at_locked_team(
@@ -73,6 +76,8 @@ test "requests that wait for one team hold up no other, and each is answered in 
         :join => scene.join(busy, bo.id, 1)
         :go_offline => lead().patch("/agents/{ann.id}", `{"is_online":false}`)
         :leave => lead().delete("/agents/{ann.id}")
+        :transfer_in => scene.transfer(quiet.int_at("id"), :team(busy))
+        :transfer_out => scene.transfer(open, :team(quiet.int_at("team_id")))
       },
       expect_prompt_answer,
     )

@@ -1,5 +1,6 @@
 import json
 import keys
+import tasks
 import server/scenarios { becomes_true, wait }
 import server/test_db
 import ./scene { Account, add_agent, events_of, lead, line_of, submit, transfer, with_server }
@@ -227,5 +228,88 @@ test "a transfer that is refused changes nothing" {
 
     expect all_rows() == before
     expect transfer(3, :triage, reason: "é".repeat(500)).status() == 200
+  })
+}
+
+test "a close that races a transfer comes first, or finds the ticket where it went" {
+  set_time_limit(3m)
+  is_by_lead = each(false, true)
+  with_two_teams(() => {
+    (ann, cy) = (add_agent("ann", billing, 1), add_agent("cy", tech, 1))
+    _ = submit()
+
+    closer = if is_by_lead { lead() } else { ann.client }
+    statuses = simulate(only: [], () => tasks.map_index(2, i => {
+      if i == 0 { closer.post("/tickets/1/close", "") } else { transfer(1, :team(tech)) }
+    })).map(reply => reply.status())
+
+    if statuses == [200, 409] {
+      expect scene.ticket_ids(ann.client, "status=closed") == [1]
+    } else {
+      expect statuses == [if is_by_lead { 200 } else { 404 }, 200]
+      expect scene.ticket_ids(cy.client) == [1] and cy.open_tickets().is_empty() == is_by_lead
+    }
+  })
+}
+
+test "two transfers of one ticket at once both happen, one after the other" {
+  set_time_limit(3m)
+  with_two_teams(() => {
+    agents = [add_agent("ann", billing, 1), add_agent("cy", tech, 1)]
+    _ = submit("Spam")
+
+    replies = simulate(only: [], () => tasks.map_index(2, i => transfer(1, :team(1 + i))))
+    expect replies.all(reply => reply.status() == 200)
+    expect agents[0].open_tickets() + agents[1].open_tickets() == [1]
+
+    events = lead().get("/tickets/1/history")
+    expect events.json_at("events.1.from_team_id") == "null"
+    expect events.int_at("events.3.from_team_id") == events.int_at("events.1.to_team_id")
+  })
+}
+
+test "a ticket never waits for an agent who was removed as they were named" {
+  set_time_limit(3m)
+  with_two_teams(() => {
+    (ann, cy) = (add_agent("ann", billing, 1), add_agent("cy", tech, 0))
+    _ = submit()
+
+    replies = simulate(only: [], () => tasks.map_index(2, i => {
+      if i == 0 { lead().delete("/agents/{cy.id}") } else { transfer(1, :agent(cy.id)) }
+    }))
+
+    expect replies[0].status() == 204 and lead().get("/tickets/1").json_at("waits_for") == "null"
+    if replies[1].status() == 200 {
+      expect last_event(1) == `{"event":"agent_removed","agent_id":3,"by_account":1}`
+    } else {
+      expect replies[1].status() == 404 and ann.open_tickets() == [1]
+    }
+  })
+}
+
+// Its team, its agent, the agent that it's counted against, and its events.
+fn first_ticket() -> Text {
+  test_db.rows("""
+    select concat_ws(' ', team_id, agent_id, (select agent_id from assignment where ticket_id = 1),
+      (select string_agg(event->>'event', ' ' order by id) from ticket_event where ticket_id = 1))
+    from ticket where id = 1
+    """)[0][0]
+    else ""
+}
+
+test "whatever fails, a transfer happens whole and once, and is followed by its drain" {
+  set_time_limit(5m)
+  with_two_teams(() => {
+    (ann, _) = (add_agent("ann", billing, 1), add_agent("cy", tech, 1))
+    for _ in 0..2 { _ = submit() }
+    asker = ann.client.with_header("idempotency-key", "transfer")
+    simulate(() => { _ = transfer(1, :team(tech), asker) })
+
+    expect first_ticket() is "1 2 2 matched_rule assigned"
+      | "2 3 3 matched_rule assigned transferred assigned"
+
+    expect transfer(1, :team(tech), asker).status() == 200
+    expect first_ticket() == "2 3 3 matched_rule assigned transferred assigned"
+    expect becomes_true(2m, () => ann.open_tickets() == [2])
   })
 }

@@ -226,7 +226,7 @@ def the_largest_team_takes_changes_while_it_drains():
     assert call("GET", f"/tickets/{in_triage}")["agent_id"] == agents[-1]
 
 
-def burst_beside_another_team(busy, subjects, body="", conditions=()):
+def burst_beside_another_team(busy, subjects, body="", conditions=(), meanwhile=lambda: None):
     """Returns the burst's replies. Each ticket's subject is also its key."""
     quiet, _ = add_team(f"beside {busy}", [100] * 2)
     for_busy = [(each, busy) for each in [*conditions, "true"]]
@@ -238,10 +238,11 @@ def burst_beside_another_team(busy, subjects, body="", conditions=()):
         return send("POST", "/tickets", mail(subject, body), key=subject)[0]
 
     slowest = 0
-    with concurrent.futures.ThreadPoolExecutor(len(subjects)) as pool:
+    with concurrent.futures.ThreadPoolExecutor(len(subjects) + 1) as pool:
         burst = [pool.submit(send_with_the_rest, subject) for subject in subjects]
         start.wait()
-        while not all(each.done() for each in burst):
+        other_work = pool.submit(meanwhile)
+        while not all(each.done() for each in [*burst, other_work]):
             began = time.monotonic()
             assert submit(subject="Quiet")["team_id"] == quiet
             slowest = max(slowest, time.monotonic() - began)
@@ -249,6 +250,7 @@ def burst_beside_another_team(busy, subjects, body="", conditions=()):
 
     print(f"beside a burst of {len(subjects)}, a ticket took up to {slowest:.2f} s", flush=True)
     assert slowest < 1
+    other_work.result()
     return [each.result() for each in burst]
 
 
@@ -277,6 +279,60 @@ def a_larger_burst_is_taken_in_once_by_retrying():
     retries = at_once(lambda each: send("POST", "/tickets", mail(each), key=each)[0], subjects)
     assert all(reply.status == 201 for reply in retries)
     assert sorted(each["subject"] for each in tickets(busy, "waiting")) == sorted(subjects)
+
+
+def transfer(id, server=0, **destination):
+    return send("POST", f"/tickets/{id}/transfer", {"reason": "Not ours", **destination}, server)[0]
+
+
+def swap_open_tickets(teams, count):
+    """Transfers this many of each team's open tickets to the other, all at once."""
+    moves = [
+        (ticket["id"], other)
+        for team, other in [teams, teams[::-1]]
+        for ticket in call("GET", f"/tickets?team_id={team}&status=open&limit={count}")["items"]
+    ]
+    assert len(moves) == count * 2
+    began = time.monotonic()
+    with concurrent.futures.ThreadPoolExecutor(len(moves)) as pool:
+        replies = list(pool.map(lambda move: transfer(move[0], move[0], team_id=move[1]), moves))
+
+    print(f"{len(moves)} transfers took {time.monotonic() - began:.1f} s", flush=True)
+    assert [reply.status for reply in replies] == [200] * len(moves)
+    for id, team in moves:
+        events = call("GET", f"/tickets/{id}/history")["events"]
+        assert [each["to_team_id"] for each in events if each["event"] == "transferred"] == [team]
+        assert call("GET", f"/tickets/{id}")["team_id"] == team
+
+
+def transfers_cross_during_a_burst():
+    teams = [add_full_team(name, 5, 10)[0] for name in ["billing", "tech"]]
+    subjects = [f"{teams[0]}-{n}" for n in range(300)]
+    replies = burst_beside_another_team(
+        teams[0], subjects, meanwhile=lambda: swap_open_tickets(teams, 50)
+    )
+    assert [reply.status for reply in replies] == [201] * 300
+    eventually(lambda: [len(tickets(team, "open")) for team in teams] == [50, 50])
+    assert [len(tickets(team, "waiting")) for team in teams] == [300, 0]
+
+
+def transfers_get_through_teams_that_are_never_idle():
+    teams = [add_full_team(name, 20, 50)[0] for name in ["east", "west"]]
+    set_rules_by_team([(f'subject = "{team}"', team) for team in teams])
+    is_over = threading.Event()
+
+    def keep_busy(n):
+        while not is_over.is_set():
+            submit(n, subject=str(teams[n // 2 % 2]))
+
+    with concurrent.futures.ThreadPoolExecutor(16) as pool:
+        senders = [pool.submit(keep_busy, n) for n in range(16)]
+        try:
+            swap_open_tickets(teams, 20)
+        finally:
+            is_over.set()
+        for each in senders:
+            each.result()
 
 
 def run(checks):
@@ -311,4 +367,6 @@ if __name__ == "__main__":
         a_burst_is_taken_in_and_holds_up_no_other_team,
         a_burst_that_is_slow_to_judge_holds_up_no_small_ticket,
         a_larger_burst_is_taken_in_once_by_retrying,
+        transfers_cross_during_a_burst,
+        transfers_get_through_teams_that_are_never_idle,
     ])
