@@ -142,3 +142,48 @@ test "if a team stays locked, its tickets are told to come back" {
     expect submit_under_key(0).status() == 201 and count_tickets(busy) == (1, 1)
   })
 }
+
+test "transfers that wait for a busy team don't hold the other, whichever id is lower" {
+  (busy, quiet) = each((1, 2), (2, 1))
+  with_server(() => {
+    for name in ["first", "second"] { _ = add_team(name) }
+    _ = scene.set_rules([(`subject = "Quiet"`, quiet)])
+    for _ in 0..20 { _ = submit("Quiet") }
+
+    replies = burst_at_locked_team(
+      busy,
+      20,
+      at => scene.transfer(at + 1, :team(busy)),
+      expect_prompt_answer,
+    )
+    expect replies.all(reply => reply.int_at("team_id") == busy)
+  })
+}
+
+test "transfers cross between two teams that are never free" {
+  set_time_limit(2m)
+  with_server(() => {
+    teams = [add_team("billing"), add_team("tech")]
+    _ = scene.set_rules([("priority = 0", teams[0]), ("true", teams[1])])
+    for priority in 0..2 { _ = submit("Help", priority) }
+
+    // Each team has one change that holds its lock and another that's waiting, for 20 s.
+    with db.Pool = db.new_pool(), db.Db = test_db.of_scene() {
+      _ = tasks.all(
+        () => tasks.map_index(4, at => {
+          for _ in 0..50 {
+            db.transaction_no_retry(tx => {
+              _ = wait_for_lock(edit tx, teams[at % 2])
+              wait(200ms)
+            })
+          }
+        }),
+        () => tasks.map_index(2, at => {
+          wait(1s)
+          expect scene.transfer(at + 1, :team(teams[1 - at]), lead().with_timeout(10s)).end
+            is :status(200)
+        }),
+      )
+    }
+  })
+}

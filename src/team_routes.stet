@@ -2,7 +2,8 @@
 // whose team is busy waits in memory, and not on one of the connections that all teams share.
 //
 // Such a request is rolled back, joins a line for that team, and is run again when it gets to the
-// front. Only then does it wait for the team's lock.
+// front. Only then does it wait for the team's lock. A transfer needs two teams, and may then find
+// the other busy, and start again in that one's line.
 import error
 import system
 import tasks
@@ -84,23 +85,33 @@ fn in_turn<W: Caller<Text>, A: record of Input, R: Searchable + Outcome of db.Re
   use: repeats.Use,
   run: marks.ChangeBy<W, Tx, R, Busy>,
 ) -> Response {
-  var busy: Busy? = none
+  var found_busy = List<Int>()
   loop {
-    return match busy {
+    return match found_busy.last() {
       none => attempt<W, A, R, Busy>(call, use, run)
-      some(Busy { team_id }) => wait_in(
+      some(team_id) => wait_in(
         line,
         team_id,
         () => attempt<W, A, R, Busy>(call, use, (caller, tx) => {
-          _ = locked_team.wait_for_lock(edit tx, team_id)
+          for id in teams_to_wait_for(found_busy) { _ = locked_team.wait_for_lock(edit tx, id) }
           run(caller, edit tx)
         }),
       )
     } catch Busy(found) {
-      busy = found
+      found_busy.push(found.team_id)
       continue
     }
   }
+}
+
+// Holding one team while waiting for another would let a burst hold up both. So a transfer only
+// does that once it has found each busy this many times, since they may never be free at the same
+// moment.
+const tries_at_each_team = 4
+
+// They're in order of id, so that no two requests wait for each other.
+fn teams_to_wait_for(found_busy: [Int]) -> List<Int> {
+  found_busy.last_items(if found_busy.size < 2 * tries_at_each_team { 1 } else { 2 }).sorted()
 }
 
 // Runs `f` at the front of the team's line. Fails with 503 if the line is full or too slow.
