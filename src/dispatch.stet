@@ -109,9 +109,11 @@ fn serve_queue(edit tx: Tx, team: LockedTeam) -> Roster {
     waiting = oldest_to_offer(edit tx, team, left)
     (moves, saved) = team.update(edit tx, roster => Moves { handouts: roster.assign_all(waiting) })
     for given in moves.handouts { save_handout(edit tx, given) }
-    left -= moves.handouts.size
 
-    if not can_hand_out(edit tx, team, saved) { return saved }
+    has_read_all = waiting.size < left
+    if has_read_all or not can_hand_out(edit tx, team, saved) { return saved }
+
+    left -= moves.handouts.size
     if left == 0 or moves.handouts.is_empty() {
       drain_later(edit tx, team)
       return saved

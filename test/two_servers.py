@@ -335,6 +335,49 @@ def transfers_get_through_teams_that_are_never_idle():
             each.result()
 
 
+def the_largest_teams_take_transfers():
+    (first, firsts), (second, seconds) = [add_largest_team(name, room=1) for name in ["a", "b"]]
+    id = call("GET", f"/tickets?agent_id={firsts[0]}")["items"][0]["id"]
+    reason = "\N{INBOX TRAY}" * 500
+    for destination, holder in [
+        ({"team_id": first}, firsts[-1]),
+        ({"agent_id": seconds[-1]}, seconds[-1]),
+        ({"agent_id": seconds[0]}, None),
+        ({"team_id": first}, firsts[0]),
+        ({"triage": True}, None),
+    ]:
+        moved = call("POST", f"/tickets/{id}/transfer", {"reason": reason, **destination})
+        assert moved["agent_id"] == holder, (destination, moved)
+
+    assert call("GET", f"/tickets/{id}")["transfer_reason"] == reason
+
+
+def add_reserved_backlog(team, size, named, other):
+    """Half of it waits for `named`, and `other` has handed back the rest."""
+    run_sql(f"""
+        insert into ticket (
+          channel, sender, subject, body, priority, status, team_id, waits_for, handed_back_by)
+        select 'mail', 'kim', '', '', 0, 'waiting', {team}, case when n % 2 = 0 then {named} end,
+          case when n % 2 = 0 then array[]::int8[] else array[{other}] end
+        from generate_series(1, {size}) n""")
+
+
+def a_backlog_that_nobody_can_take_holds_up_no_ticket():
+    team, (away, here) = add_team("reserved", [1, 1])
+    call("PATCH", f"/agents/{away}", {"is_online": False})
+    set_rules(["true"], team)
+    add_reserved_backlog(team, 20_000, away, here)
+
+    first, second = submit(), submit()
+    assert (first["agent_id"], second["status"]) == (here, "waiting")
+    call("POST", f"/tickets/{first['id']}/close")
+    eventually(lambda: call("GET", f"/tickets/{second['id']}")["agent_id"] == here, seconds=1)
+
+    call("DELETE", f"/agents/{away}")
+    call("POST", f"/tickets/{second['id']}/close")
+    eventually(lambda: call("GET", f"/tickets/{first['id'] - 19_999}")["agent_id"] == here)
+
+
 def run(checks):
     servers = [
         subprocess.Popen(
@@ -369,4 +412,6 @@ if __name__ == "__main__":
         a_larger_burst_is_taken_in_once_by_retrying,
         transfers_cross_during_a_burst,
         transfers_get_through_teams_that_are_never_idle,
+        the_largest_teams_take_transfers,
+        a_backlog_that_nobody_can_take_holds_up_no_ticket,
     ])
