@@ -252,8 +252,8 @@ pub fn Roster.assign(edit self, ticket: Waiting) -> Handout? {
 // Assigns the tickets in order, and passes over those that nobody can take.
 pub fn Roster.assign_all(edit self, tickets: [Waiting]) -> List<Handout> {
   claim result.size <= tickets.size
-  claim every given in result { tickets.has(given.ticket) }
-  claim turns.leaves_none_behind(tickets, self)
+  claim turns.follows(tickets, result)
+  claim turns.leaves_none_behind(tickets, result, self)
   claim turns.serves_in_order(tickets, result)
   claim keeps_turns(old self, self) and keeps_holders(old self, self)
   claim spares_offline(old self, self)
@@ -264,7 +264,7 @@ pub fn Roster.assign_all(edit self, tickets: [Waiting]) -> List<Handout> {
   claim if (old self).is_valid() { keeps_open(old self, self, none) }
 
   var handouts = List<Handout>()
-  for ticket in tickets {
+  for at, ticket in tickets {
     invariant if (old self).is_valid() { @is_valid() }
     invariant spares_offline(old self, self)
     invariant keeps_turns(old self, self) and @line.next_place >= (old self).line.next_place
@@ -279,6 +279,10 @@ pub fn Roster.assign_all(edit self, tickets: [Waiting]) -> List<Handout> {
     invariant turns.is_after(old self, handouts, self)
     invariant turns.are_in_turn(old self, handouts)
     invariant turns.opens_just(old self, handouts, self)
+    invariant every given in handouts { tickets[..at].has(given.ticket) }
+    invariant turns.follows(tickets, handouts)
+    invariant turns.leaves_none_behind(tickets[..at], handouts, self)
+    invariant turns.serves_in_order(tickets, handouts)
 
     spec before = self
     given = @assign(ticket) else {
@@ -287,6 +291,7 @@ pub fn Roster.assign_all(edit self, tickets: [Waiting]) -> List<Handout> {
     }
 
     proof turns.one_more(old self, handouts, before, given)
+    proof turns.one_more_in_order(tickets, at, handouts, before, given)
     handouts.push(given)
   }
 

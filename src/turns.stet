@@ -107,10 +107,24 @@ pub spec fn moves_just(start: Roster, given: [Handout], end: Roster) -> Bool {
   }
 }
 
+// The handouts are of these tickets, and are made in their order.
+pub spec fn follows(tickets: [Waiting], given: [Handout]) -> Bool {
+  every at, handout in given {
+    any position, ticket in tickets {
+      ticket == handout.ticket
+        and every before in given[..at] { tickets[..position].has(before.ticket) }
+    }
+  }
+}
+
+spec fn hands_out(given: [Handout], ticket: Waiting) -> Bool {
+  any handout in given { handout.ticket.id == ticket.id }
+}
+
 // None of the tickets still waits while an agent who may take it is online and has room.
-pub spec fn leaves_none_behind(tickets: [Waiting], end: Roster) -> Bool {
+pub spec fn leaves_none_behind(tickets: [Waiting], given: [Handout], end: Roster) -> Bool {
   every ticket in tickets {
-    end.open.has(ticket.id)
+    hands_out(given, ticket)
       or every id: Int { not (may_take(ticket, id) and is_available(end, [], id)) }
   }
 }
@@ -120,7 +134,7 @@ pub spec fn serves_in_order(tickets: [Waiting], given: [Handout]) -> Bool {
   every at, handout in given {
     every position, earlier in tickets {
       if not tickets[..position + 1].has(handout.ticket) and may_take(earlier, handout.agent_id) {
-        any before in given[..at] { before.ticket.id == earlier.id }
+        hands_out(given[..at], earlier)
       }
     }
   }
@@ -151,4 +165,20 @@ pub proof fn one_more(start: Roster, given: [Handout], now: Roster, next: Handou
   prove every id: Int {
     place_after(now, [], id) == place_after(start, given, id) or not now.agents.has(id)
   }
+}
+
+// An agent who is available now could have had any earlier ticket that they may take.
+pub proof fn one_more_in_order(
+  tickets: [Waiting],
+  at: Size,
+  given: [Handout],
+  now: Roster,
+  next: Handout,
+) {
+  require at < tickets.size
+    and next.ticket == tickets[at]
+    and is_next(now, [], next.ticket, next.agent_id)
+  require serves_in_order(tickets, given) and leaves_none_behind(tickets[..at], given, now)
+
+  claim serves_in_order(tickets, given + [next])
 }
