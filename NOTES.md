@@ -40,7 +40,7 @@
 - A rule is refused when it's saved if it names an unknown field or team, or compares text with a number. So is a `like` on the body, or one whose pattern is a field, since a sender could make those very slow.
 - A ticket is judged once, before it waits for its team, by the rules as they are then. One that isn't judged within 30 s gets 503.
 - Each copy of the server lets 300 tickets wait for one team, for up to two minutes. A ticket past either limit gets 503 with `Retry-After`. Other changes to the team don't wait behind them. A ticket's `received_at` is when its wait ended.
-- A transfer between teams waits for whichever is busy without holding up the other. Only if it keeps finding both busy does it hold one while it waits for the other.
+- A transfer between teams waits for whichever is busy without holding up the other. Only if it keeps finding both busy does it hold one while it waits for the other. Like any change but a new ticket, one that has waited 30 s gets 503 with `Retry-After`.
 - A team has up to 200 agents, each with a capacity from 0 to 100. A team with all 20,000 tickets open takes about 0.15 s for each change, one at a time.
 - There can be 200 rules, each with a condition of up to 1,000 characters. A name has up to 100 characters.
 - A ticket's sender has 1 to 320 bytes, its subject up to 1,000 characters and its body up to 100,000 bytes. A larger one, or one with a NUL, is refused.

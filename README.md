@@ -1,6 +1,6 @@
 # Shared Inbox Router
 
-An HTTP service on Postgres that routes support tickets. The first rule that matches a ticket picks its team, and a ticket that none matches goes to triage. A team's agents get tickets in turn. One who is offline or at capacity is skipped and stays at the front of the line. If nobody has room, the ticket waits in the team's queue, which drains in the background. Any number of copies can share one database.
+An HTTP service on Postgres that routes support tickets. The first rule that matches a ticket picks its team, and a ticket that none matches goes to triage. A team's agents get tickets in turn. One who is offline or at capacity is skipped and stays at the front of the line. If nobody has room, the ticket waits in the team's queue, which drains in the background. A ticket can be transferred to another team, to one agent or to triage. Any number of copies can share one database.
 
 ## Running it
 Postgres 14 or later has to be installed. This serves http://127.0.0.1:8080, on a development database:
@@ -8,7 +8,7 @@ Postgres 14 or later has to be installed. This serves http://127.0.0.1:8080, on 
     export ADMIN_TOKEN=$(openssl rand -hex 16)
     stet run
 
-`stet release` builds it for production, where `DATABASE_URL` names the database. `HOST` and `PORT` say where it listens, and `HOSTS` lists the names that it answers to.
+`stet release` builds it for production, where `DATABASE_URL` names the database. `HOST` and `PORT` say where it listens, and `HOSTS` lists the names that it answers to. Stop any copy from before transfers before making the first one. It can't show a transferred ticket's history, and fails on a queue whose next ticket isn't for everyone.
 
 `ADMIN_TOKEN` is the first lead's token. In another shell that has it:
 
@@ -37,7 +37,7 @@ Every route but `GET /healthz` needs a bearer token. An account's role is `lead`
 | `POST /tickets/:id/close` | agent, lead | Closes an open ticket |
 | `POST /tickets/:id/send` | lead | Sends a ticket from triage to `team_id` |
 | `POST /tickets/:id/transfer` | agent, lead | Takes a `reason` of 1 to 500 characters, and exactly one of `team_id`, `agent_id` and `"triage": true`. Says where the ticket went. A lead can transfer any ticket that isn't closed, and only a lead can name an agent. The ticket then waits for that agent alone, and shows them as `waits_for`. Transferring an open ticket to its own team hands it back, so that its agent doesn't get it again |
-| `GET /tickets/:id/history` | lead | Says why it went where it did: the rule and the rules' version, why it waited, who was skipped and why |
+| `GET /tickets/:id/history` | lead | Says why it went where it did: the rule and the rules' version, who transferred it and why, why it waited, who was skipped and why |
 | `GET /rules`, `GET /rules/:version` | lead | Shows the rules, now or as they were |
 | `PUT /rules` | lead | Replaces the ordered `rules`, each with a `name`, a `condition` and a `team_id`. Gets 409 unless `version` is the current one. It accepts a reply of `GET /rules`, and ignores `saved_by` and `saved_at`. The list's order decides, and any `position`s that are given have to strictly rise along it, or it gets 400 |
 | `POST /teams` | lead | Adds a team by `name` |
@@ -51,7 +51,7 @@ Every route but `GET /healthz` needs a bearer token. An account's role is `lead`
 | `POST /accounts/:id/token` | lead | Issues a token, which ends the account's last one. Account 1 gets 409, since its only token is `ADMIN_TOKEN` |
 | `DELETE /accounts/:id/token` | lead | Ends the account's token, if it has one, and leaves its team and tickets alone. Account 1 gets 409 |
 
-An agent's id is their account's, and they can reach only themselves and their own tickets. A list takes `limit`, up to 100, and `after`, which is the last page's `next`. Send an `Idempotency-Key` header with a ticket, so that a retry within a day doesn't add it twice. A team takes in a burst of 300 tickets without holding up the others. In a larger burst, its tickets may get 503 with `Retry-After`.
+An agent's id is their account's, and they can reach only themselves and their own tickets. A list takes `limit`, up to 100, and `after`, which is the last page's `next`. Send an `Idempotency-Key` header with a ticket or a transfer, so that a retry within a day doesn't do it twice. A team takes in a burst of 300 tickets without holding up the others. In a larger burst, its tickets may get 503 with `Retry-After`.
 
 A condition is about `channel`, `sender`, `subject`, `body` and `priority`. It can use `=`, `!=`, `<`, `<=`, `>`, `>=`, `in (…)`, `contains`, `starts_with` and `like`, joined by `and`, `or` and `not`. Text goes in quotes, and `true` matches every ticket. `contains`, `starts_with` and `like` ignore case in every script, by Unicode's simple case folding, so accents still count and "ß" isn't "ss". The other comparisons are exact.
 
@@ -67,25 +67,34 @@ That proof starts from the rules as they were read, and ends at the call that in
 
 **Proved of every change to a team,** including any that's added later:
 - It puts no agent over their capacity, gives no ticket to an offline agent, and gives no open ticket to a second agent.
-- Each ticket that it hands out goes to the first agent in line who is online and has room, counting the tickets just before it. That agent then holds it, and no other ticket becomes open.
+- Each ticket that it hands out goes to the first agent in line who is online, has room and may take it, counting the tickets just before it. That agent then holds it, and no other ticket becomes open.
 - Each handout lists everyone who was skipped, once each and in the line's order, with a true reason.
 - An agent who receives a ticket goes to the back of the line, a newcomer starts there, and nobody else's place changes.
-- An open ticket stays open, unless the change reports closing it or its agent leaves the team.
+- An open ticket stays open, unless the change reports closing or transferring it, or its agent leaves the team.
 
 **Proved of the changes that there are today:**
-- A batch of waiting tickets is handed out from its front, until it's done or nobody has room. That the batch has the queue's oldest tickets is only tested.
-- The reason that a team gives for a wait is true of its agents. For "older tickets first", that means someone has room. That older tickets are waiting is only tested.
-- Adding, changing or removing an agent sets just what was asked, and leaves the other agents alone. A team refuses only an agent it already has, a 201st agent, a change to one it doesn't have, a capacity below what's held, or closing a ticket that isn't open. What a route refuses before that is only tested.
+- A batch of waiting tickets is handed out in its order. None of it is left while an agent who may take it is online and has room, and nobody gets one while an earlier one that they may take is left. That the batch has the oldest tickets that someone can take is only tested.
+- The reason that a team gives for a wait is true of the agents who may take the ticket. For "older tickets first", that means one of them has room. That older tickets are waiting is only tested.
+- Adding, changing or removing an agent sets just what was asked, and leaves the other agents alone. A team refuses only an agent it already has, a 201st agent, a change to one it doesn't have, a capacity below what's held, or freeing the room of a ticket that isn't open. What a route refuses before that is only tested.
+
+**Proved about transfers:**
+- Afterward the ticket waits for just the agent who was named, if any. A hand-back is kept until the ticket leaves its team or that agent is named, and no longer.
+- Straight after a transfer within a team, the agent who held the ticket may not take it.
+- A closed ticket is refused, and so is a transfer that changes nothing. The other refusals, including a hand-back that leaves nobody to take the ticket, are only tested.
+
+Reading and saving a ticket's naming and hand-backs is only tested, so "may take" above goes by those as they were read.
 
 The proofs about teams cover a team as it's loaded into memory, and some suppose that it was stored within its capacities. Locking, loading and saving it are only tested. So is passing a request's values to a change, and copying its result to the ticket and its history.
 
-**Checked at run time:** The database refuses a ticket that isn't with exactly one agent or in exactly one queue, and an open ticket that isn't counted against its agent. It also refuses any change to a ticket's status, team or agent that isn't followed by an event of its own, whichever route or job makes it. Capacities are checked again whenever a team is saved.
+**Checked at run time:** The database refuses a ticket that isn't with exactly one agent or in exactly one queue, an open ticket that isn't counted against its agent, a ticket that's with an agent who handed it back, and one that waits for an agent outside its team. It also refuses any change to a ticket's status, team, agent or named agent that isn't followed by an event of its own, whichever route or job makes it. Capacities are checked again whenever a team is saved.
 
 **Only tested:**
 - Queues drain, oldest ticket first, even after a crash or a lost reply. The simulation tries a sample of the possible faults.
+- Tickets that nobody can take hold up no others. They're still read past, which adds about 0.1 s to each change for 200,000 of them.
+- A transfer happens whole and once, even beside a crash, a close, a removal or another transfer.
 - A history has every move once, in order, with the right rule, version, reason and account. The database only checks that each later move has an event, and not what that says, or that a new ticket has one.
 - A burst for one team is taken in once, and doesn't hold up another team.
 - The tokens that work are just those that `GET /accounts` says exist, and an ended one stays ended.
 - Who may see and change what, and that no reply to another agent or an intake account depends on what a ticket says. Ids count up, so the number of tickets isn't secret.
 
-The tests compare tickets, lines and histories with a plain model over random steps, and run the ordered queries on rows that are stored backwards. test/two_servers.py races two real copies, checks the histories that they leave, and tries bursts and the largest rules, ticket and team. slow/largest_burst.py, which is run by hand, sends a burst to the largest team.
+The tests compare tickets, lines and histories with a plain model over random steps, and run the ordered queries on rows that are stored backwards. test/two_servers.py races two real copies, checks the histories that they leave, and tries bursts, crossing transfers and the largest rules, ticket and team. Run it with `stet test --thorough --scripts`, since its largest burst is too much for an unoptimized build. slow/largest_burst.py, which is run by hand, sends a burst to the largest team.
