@@ -8,7 +8,7 @@ Postgres 14 or later has to be installed. This serves http://127.0.0.1:8080, on 
     export ADMIN_TOKEN=$(openssl rand -hex 16)
     stet run
 
-`stet release` builds it for production, where `DATABASE_URL` names the database. `HOST` and `PORT` say where it listens, and `HOSTS` lists the names that it answers to. Stop any copy from before transfers before making the first one. It can't show a transferred ticket's history, and fails on a queue whose next ticket isn't for everyone.
+`stet release` builds it for production, where `DATABASE_URL` names the database. `HOST` and `PORT` say where it listens, and `HOSTS` lists the names that it answers to. Stop any copy from before transfers before making the first one. It can't show a transferred ticket's history, and can fail on a queue whose next ticket isn't for everyone.
 
 `ADMIN_TOKEN` is the first lead's token. In another shell that has it:
 
