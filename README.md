@@ -35,9 +35,10 @@ Every route but `GET /healthz` needs a bearer token. An account's role is `lead`
 | `GET /tickets` | agent, lead | Lists tickets, oldest first. Narrow it by `status` (`triage`, `waiting`, `open` or `closed`), `team_id` and `agent_id` |
 | `GET /tickets/:id` | agent, lead | Shows a ticket, with its body and the latest `transfer_reason` |
 | `POST /tickets/:id/close` | agent, lead | Closes an open ticket |
+| `POST /tickets/:id/reopen` | agent, lead | Reopens a closed ticket, and says where it went. It goes back to the agent who had it, and waits for them if they're offline or full |
 | `POST /tickets/:id/send` | lead | Sends a ticket from triage to `team_id` |
 | `POST /tickets/:id/transfer` | agent, lead | Takes a `reason` of 1 to 500 characters, and exactly one of `team_id`, `agent_id` and `"triage": true`. Says where the ticket went. A lead can transfer any ticket that isn't closed, and only a lead can name an agent. The ticket then waits for that agent alone, and shows them as `waits_for`. Transferring an open ticket to its own team hands it back, so that its agent doesn't get it again |
-| `GET /tickets/:id/history` | lead | Says why it went where it did: the rule and the rules' version, who transferred it and why, why it waited, who was skipped and why |
+| `GET /tickets/:id/history` | lead | Says why it went where it did: the rule and the rules' version, who transferred it and why, who reopened it, why it waited, who was skipped and why |
 | `GET /rules`, `GET /rules/:version` | lead | Shows the rules, now or as they were |
 | `PUT /rules` | lead | Replaces the ordered `rules`, each with a `name`, a `condition` and a `team_id`. Gets 409 unless `version` is the current one. It accepts a reply of `GET /rules`, and ignores `saved_by` and `saved_at`. The list's order decides, and any `position`s that are given have to strictly rise along it, or it gets 400 |
 | `POST /teams` | lead | Adds a team by `name` |
@@ -51,7 +52,7 @@ Every route but `GET /healthz` needs a bearer token. An account's role is `lead`
 | `POST /accounts/:id/token` | lead | Issues a token, which ends the account's last one. Account 1 gets 409, since its only token is `ADMIN_TOKEN` |
 | `DELETE /accounts/:id/token` | lead | Ends the account's token, if it has one, and leaves its team and tickets alone. Account 1 gets 409 |
 
-An agent's id is their account's, and they can reach only themselves and their own tickets. A list takes `limit`, up to 100, and `after`, which is the last page's `next`. Send an `Idempotency-Key` header with a ticket or a transfer, so that a retry within a day doesn't do it twice. A team takes in a burst of 300 tickets without holding up the others. In a larger burst, its tickets may get 503 with `Retry-After`.
+An agent's id is their account's, and they can reach only themselves and their own tickets. A list takes `limit`, up to 100, and `after`, which is the last page's `next`. Send an `Idempotency-Key` header with a ticket, a transfer or a reopening, so that a retry within a day doesn't do it twice. A team takes in a burst of 300 tickets without holding up the others. In a larger burst, its tickets may get 503 with `Retry-After`.
 
 A condition is about `channel`, `sender`, `subject`, `body` and `priority`. It can use `=`, `!=`, `<`, `<=`, `>`, `>=`, `in (…)`, `contains`, `starts_with` and `like`, joined by `and`, `or` and `not`. Text goes in quotes, and `true` matches every ticket. `contains`, `starts_with` and `like` ignore case in every script, by Unicode's simple case folding, so accents still count and "ß" isn't "ss". The other comparisons are exact.
 

@@ -191,6 +191,25 @@ pub fn close(edit tx: Tx, team: LockedTeam, id: Int, by_account: Int) -> Locatio
   locate(edit tx, id)
 }
 
+pub fn not_closed() -> error.Error {
+  error.conflict("the ticket isn't closed", code: "not_closed")
+}
+
+// The ticket goes back through the queue, named for its agent, so it waits if they're offline or
+// full. `team` comes from `lock_team_of`. Fails with 409 unless the ticket is closed.
+pub fn reopen(edit tx: Tx, team: LockedTeam, id: Int, by_account: Int) -> Location {
+  was = locate(edit tx, id)
+  if was.status != :closed { fail not_closed() }
+
+  tx.must_change("""
+    update {access.tickets_to_move()}
+    set status = 'waiting', agent_id = null, waits_for = {was.agent_id} where id = {id}
+    """)
+
+  history.record(edit tx, id, :reopened(history.Reopened { by_account }))
+  offer_newcomer(edit tx, team, id)
+}
+
 // Fails with 409 unless the ticket is in triage.
 pub fn send_from_triage(edit tx: Tx, team: LockedTeam, id: Int, by_account: Int) -> Location {
   _ = tx.execute_one<Int>("""

@@ -16,6 +16,7 @@ pub type Event =
   | assigned(Assigned)
   | agent_removed(Removed)
   | closed(Closed)
+  | reopened(Reopened)
 
 pub Event is Json {
   tag = :member("event")
@@ -32,6 +33,7 @@ pub data Queued { because: Holdup }
 pub data Assigned { agent_id: Int, skipped: List<Skip> }
 pub data Removed { agent_id: Int, by_account: Int }
 pub data Closed { by_account: Int }
+pub data Reopened { by_account: Int }
 
 // `from_agent_id` held the ticket, and `to_agent_id` was named for it. Triage has no team.
 pub data Transferred {

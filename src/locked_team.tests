@@ -49,6 +49,7 @@ fn expect_prompt_answer() {
 table Change   | first: Int | again: Int {
   submit       | 201        | 201
   close        | 200        | 409
+  reopen       | 200        | 409
   send         | 200        | 409
   join         | 201        | 409
   go_offline   | 200        | 200
@@ -64,6 +65,7 @@ test "requests that wait for one team hold up no other, and each is answered in 
     (ann, bo) = (add_agent("ann", busy, 1), scene.add_account("bo", "agent"))
     (open, in_triage) = (submit().int_at("id"), submit("Triage").int_at("id"))
     quiet = submit("Quiet")
+    if change == :reopen { _ = ann.close(open) }
 
     // The server has 16 connections.
     replies = burst_at_locked_team(
@@ -72,6 +74,7 @@ test "requests that wait for one team hold up no other, and each is answered in 
       _ => match change {
         :submit => submit()
         :close => ann.close(open)
+        :reopen => scene.reopen(open, ann.client)
         :send => scene.send_to(busy, in_triage)
         :join => scene.join(busy, bo.id, 1)
         :go_offline => lead().patch("/agents/{ann.id}", `{"is_online":false}`)

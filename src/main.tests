@@ -53,6 +53,7 @@ test "each role is refused the routes above it" {
       "GET /tickets",
       "GET /tickets/1",
       "POST /tickets/1/close",
+      "POST /tickets/1/reopen",
       "POST /tickets/1/transfer",
       "PATCH /agents/2",
     ] {
@@ -76,6 +77,10 @@ fn set_up_agent(name: Str) -> Customer {
   for _ in 0..3 { _ = scene.submit("For {name}") }
   _ = agent.client.get("/tickets?after={agent.client.get("/tickets?limit=1").text_at("next")}")
   _ = scene.transfer(scene.submit("For {name}").int_at("id"), :triage, agent.client, "From {name}")
+  closed = agent.open_tickets()[0]
+  _ = agent.close(closed)
+  _ = scene.reopen(closed, agent.client)
+  _ = agent.close(closed)
   agent.set_online(true)
   Customer {
     people: [agent.client],
@@ -116,7 +121,7 @@ test "no reply to another agent or to an intake account depends on what a ticket
     )
 
     expect scene.submit().int_at("agent_id") == bo.id
-    expect bo.close(1).status() == 404
+    expect bo.close(1).status() == 404 and scene.reopen(1, bo.client).status() == 404
     worlds.also_get(["/tickets?agent_id={ann.id}", "/tickets?status=open&limit=1"])
   })
 }

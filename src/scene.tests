@@ -109,6 +109,10 @@ pub fn Account.close(self, ticket_id: Int) -> Reply {
   @client.post("/tickets/{ticket_id}/close", "")
 }
 
+pub fn reopen(ticket_id: Int, by: TestClient = lead()) -> Reply {
+  by.post("/tickets/{ticket_id}/reopen", "")
+}
+
 pub fn send_to(team_id: Int, ticket_id: Int, by: TestClient = lead()) -> Reply {
   by.post("/tickets/{ticket_id}/send", json.object().put("team_id", team_id).finish())
 }
@@ -135,6 +139,16 @@ pub fn events_of(ticket_id: Int) -> List<Text> {
   List.filled_by(reply.int_at("events.size"), at => {
     reply.json_at("events.{at}").replace("\"at\":{reply.json_at("events.{at}.at")},", "")
   })
+}
+
+// Everything that's stored about tickets, lines and histories.
+pub fn all_rows() -> List<Text> {
+  test_db.rows("""
+    select to_json(ticket)::text from ticket union all select to_json(agent)::text from agent
+    union all select to_json(assignment)::text from assignment
+    union all select to_json(ticket_event)::text from ticket_event order by 1
+    """)
+    .map(row => row[0] else "")
 }
 
 // Writes to the database behind the server's back.

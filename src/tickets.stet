@@ -28,6 +28,7 @@ pub fn add_routes(edit router: http.Router<Text>) {
   router.read("GET /tickets/:id", show_ticket)
   router.query("GET /tickets/:id/history", show_history)
   team_routes.change(edit router, "POST /tickets/:id/close", close)
+  team_routes.change(edit router, "POST /tickets/:id/reopen", reopen)
   team_routes.change(edit router, "POST /tickets/:id/send", send_to_team)
   team_routes.change(edit router, "POST /tickets/:id/transfer", transfer)
 }
@@ -90,6 +91,12 @@ fn close(user: AgentOrLead, edit tx: Tx, id: Int) -> Location {
   team =
     dispatch.lock_team_of(edit tx, access.visible_tickets(user), id) else fail roster.not_open()
   dispatch.close(edit tx, team, id, access.account_id(user.caller.id))
+}
+
+fn reopen(user: AgentOrLead, edit tx: Tx, id: Int) -> Location {
+  team =
+    dispatch.lock_team_of(edit tx, access.visible_tickets(user), id) else fail dispatch.not_closed()
+  dispatch.reopen(edit tx, team, id, access.account_id(user.caller.id))
 }
 
 data Destination is Json { team_id: Int }

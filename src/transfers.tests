@@ -183,15 +183,6 @@ test "500 tickets that wait for an offline agent hold up no others" {
   })
 }
 
-fn all_rows() -> List<Text> {
-  test_db.rows("""
-    select to_json(ticket)::text from ticket union all select to_json(agent)::text from agent
-    union all select to_json(assignment)::text from assignment
-    union all select to_json(ticket_event)::text from ticket_event order by 1
-    """)
-    .map(row => row[0] else "")
-}
-
 test "a transfer that is refused changes nothing" {
   with_two_teams(() => {
     (ann, bo) = (add_agent("ann", billing, 1), add_agent("bo", billing, 1))
@@ -200,7 +191,7 @@ test "a transfer that is refused changes nothing" {
     _ = ann.close(1)
     for subject in ["Bo's", "Ann's", "Waiting", "Spam"] { _ = submit(subject) }
     expect ann.open_tickets() == [3] and bo.open_tickets() == [2]
-    before = all_rows()
+    before = scene.all_rows()
 
     for body in [
       `{"team_id":2}`,
@@ -226,7 +217,7 @@ test "a transfer that is refused changes nothing" {
     for by in [ann.client, lead()] { expect transfer(1, :team(tech), by).status() == 409 }
     expect transfer(5, :triage).status() == 409 and transfer(4, :team(billing)).status() == 409
 
-    expect all_rows() == before
+    expect scene.all_rows() == before
     expect transfer(3, :triage, reason: "é".repeat(500)).status() == 200
   })
 }

@@ -1,0 +1,187 @@
+import json
+import keys
+import sql
+import server/scenarios { becomes_true, wait }
+import server/test_db
+import ./database
+import ./main
+import ./scene { Account, events_of, lead, line_of, reopen, submit, transfer, with_server }
+
+with scenarios
+with Keys, keys.KeyChecks = scene.server_keys()
+
+const billing = 1
+const tech = 2
+
+// Every ticket goes to billing, whose agents are Ann, Bo and Cy. Their ids are 2, 3 and 4.
+fn with_billing(capacity: Int, steps: fn(Account, Account, Account)) {
+  with_server(() => {
+    for name in ["billing", "tech"] { _ = scene.add_team(name) }
+    _ = scene.set_rules([("true", billing)])
+    agents = ["ann", "bo", "cy"].map(name => scene.add_agent(name, billing, capacity))
+    steps(agents[0], agents[1], agents[2])
+  })
+}
+
+fn event_names(ticket_id: Int) -> Text {
+  events_of(ticket_id).map(event => json.parse(event).at("event").text()).join(" ")
+}
+
+const open_with_ann = `{"id":1,"status":"open","team_id":1,"agent_id":2}`
+const waiting_in_billing = `{"id":1,"status":"waiting","team_id":1,"agent_id":null}`
+
+test "an agent reopens their ticket, which is as it was and has all of its history" {
+  with_billing(3, (ann, bo, _) => {
+    _ = lead().post("/tickets", `{"channel":"web","sender":"kim","subject":"Hi","body":"It broke"}`)
+    shown = ann.client.get("/tickets/1").body
+    _ = ann.close(1)
+    earlier = events_of(1)
+    wait(1h)
+
+    reply = reopen(1, ann.client)
+    expect reply.status() == 200 and reply.body == open_with_ann
+    expect ann.open_tickets() == [1] and ann.client.get("/tickets/1").body == shown
+    expect lead().get("/teams/1").int_at("line.2.open_tickets") == 1
+    expect event_names(1) == "matched_rule assigned closed reopened assigned"
+    expect events_of(1)[..3] == earlier
+      and events_of(1)[3..] == [
+        `{"event":"reopened","by_account":2}`,
+        `{"event":"assigned","agent_id":2,"skipped":[{"agent_id":3,"because":"not_named"},{"agent_id":4,"because":"not_named"}]}`,
+      ]
+
+    expect submit().int_at("agent_id") == bo.id
+  })
+}
+
+test "a lead reopens a ticket for its agent, whatever the rules now say, and only that agent moves" {
+  with_billing(3, (ann, bo, cy) => {
+    for _ in 0..2 { _ = submit() }
+    expect line_of(billing) == [cy.id, ann.id, bo.id]
+    _ = lead().post("/tickets/1/close", "")
+    _ = scene.set_rules([("true", tech)])
+
+    expect reopen(1).body == open_with_ann
+    expect events_of(1)[3] == `{"event":"reopened","by_account":1}`
+    expect line_of(billing) == [cy.id, bo.id, ann.id]
+  })
+}
+
+test "a reopened ticket keeps its transfer reason and its hand-backs" {
+  with_billing(3, (ann, bo, cy) => {
+    _ = submit()
+    expect transfer(1, :team(billing), ann.client, "Ask B").int_at("agent_id") == bo.id
+    _ = bo.close(1)
+    expect reopen(1, ann.client).status() == 404
+    expect reopen(1, bo.client).int_at("agent_id") == bo.id
+    expect bo.client.get("/tickets/1").text_at("transfer_reason") == "Ask B"
+
+    for agent in [cy.id, ann.id, bo.id, cy.id] { expect submit().int_at("agent_id") == agent }
+    expect line_of(billing) == [ann.id, bo.id, cy.id]
+    _ = transfer(1, :team(billing), bo.client)
+    expect events_of(1).last_items(1) == [
+      `{"event":"assigned","agent_id":4,"skipped":[{"agent_id":2,"because":"handed_back"},{"agent_id":3,"because":"handed_back"}]}`,
+    ]
+
+    _ = cy.close(1)
+    expect reopen(1).body == `{"id":1,"status":"open","team_id":1,"agent_id":4}`
+  })
+}
+
+test "a reopening that is refused changes nothing" {
+  with_billing(3, (ann, bo, _) => {
+    form = scene.add_account("form", "intake")
+    _ = submit()
+    _ = ann.close(1)
+    for _ in 0..3 { _ = submit() }
+    _ = transfer(3, :triage)
+    expect transfer(4, :team(tech)).text_at("status") == "waiting"
+    before = scene.all_rows()
+
+    expect reopen(1, form.client).status() == 403
+    for id in [1, 3, 4, 99] { expect reopen(id, bo.client).status() == 404 }
+    expect reopen(99).status() == 404
+    for refused in [reopen(2), reopen(3), reopen(4), reopen(2, bo.client)] {
+      expect refused.status() == 409 and refused.text_at("code") == "not_closed"
+    }
+
+    expect transfer(1, :team(tech)).status() == 409 and ann.close(1).status() == 409
+    expect scene.all_rows() == before
+  })
+}
+
+test "a ticket that was closed before there were reopenings is reopened once under one key" {
+  old_rows: [Sql] = [
+    "insert into team (name, next_place) values ('billing', 2)",
+    "insert into account (name, role) values ('ann', 'agent')",
+    "insert into agent (id, team_id, capacity, is_online, place) values (2, 1, 3, true, 1)",
+    """
+      insert into ticket (channel, sender, subject, body, priority, status, team_id, agent_id, moves)
+      values ('mail', 'kim', 'Help', '', 0, 'closed', 1, 2, 2)
+      """,
+    `insert into ticket_event (ticket_id, event) values (1, '{"event":"assigned","agent_id":2,"skipped":[]}')`,
+    `insert into ticket_event (ticket_id, event) values (1, '{"event":"closed","by_account":2}')`,
+  ]
+
+  test_db.run(main.main, database.Migrations.steps[..21], inserts: old_rows, () => {
+    ann = scene.with_token("ann", lead().post("/accounts/2/token", "").text_at("token"))
+    first = reopen(1, ann.with_header("idempotency-key", "once"))
+    expect ann.post("/tickets/1/close", "").status() == 200
+    again = reopen(1, ann.with_header("idempotency-key", "once"))
+
+    expect [first, again].all(reply => reply.status() == 200 and reply.body == open_with_ann)
+    expect ann.get("/tickets/1").text_at("status") == "closed"
+    expect event_names(1) == "assigned closed reopened assigned closed"
+  })
+}
+
+test "a reopened ticket waits for its agent while they're full, ahead of newer tickets" {
+  with_billing(1, (ann, bo, _) => {
+    for _ in 0..5 { _ = submit() }
+    _ = ann.close(1)
+    expect becomes_true(1s, () => ann.open_tickets() == [4])
+    line = line_of(billing)
+
+    expect reopen(1, ann.client).body == waiting_in_billing and line_of(billing) == line
+    expect lead().get("/tickets/1").int_at("waits_for") == ann.id
+    expect events_of(1)[4..] == [`{"event":"queued","because":"all_online_are_full"}`]
+    expect reopen(1).status() == 409 and reopen(1, ann.client).status() == 404
+
+    _ = bo.close(2)
+    expect becomes_true(1s, () => bo.open_tickets() == [5])
+    _ = submit()
+    _ = ann.close(4)
+    expect becomes_true(1s, () => ann.open_tickets() == [1])
+    expect event_names(1) == "matched_rule assigned closed reopened queued assigned"
+  })
+}
+
+test "a reopened ticket waits for its agent while they're offline" {
+  with_billing(3, (ann, _, _) => {
+    _ = submit()
+    _ = ann.close(1)
+    ann.set_online(false)
+
+    expect reopen(1).body == waiting_in_billing
+    wait(2s)
+    expect events_of(1)[4..] == [`{"event":"queued","because":"all_offline"}`]
+    ann.set_online(true)
+    expect becomes_true(1s, () => ann.open_tickets() == [1])
+  })
+}
+
+test "a reopened ticket doesn't overtake an older one that waits for the drain" {
+  with_billing(1, (ann, _, _) => {
+    for _ in 0..4 { _ = submit() }
+    _ = transfer(1, :triage)
+    expect becomes_true(1s, () => ann.open_tickets() == [4])
+    _ = ann.close(4)
+    ann.set_online(false)
+    expect scene.send_to(billing, 1).body == waiting_in_billing
+
+    // A request would start a drain, which might finish before the reopening came.
+    scene.run_sql("update agent set is_online = true")
+    expect reopen(4, ann.client).text_at("status") == "waiting" and ann.open_tickets() == [1]
+    _ = ann.close(1)
+    expect becomes_true(1s, () => ann.open_tickets() == [4])
+  })
+}
