@@ -35,7 +35,7 @@ Every route but `GET /healthz` needs a bearer token. An account's role is `lead`
 | `GET /tickets` | agent, lead | Lists tickets, oldest first. Narrow it by `status` (`triage`, `waiting`, `open` or `closed`), `team_id` and `agent_id` |
 | `GET /tickets/:id` | agent, lead | Shows a ticket, with its body and the latest `transfer_reason` |
 | `POST /tickets/:id/close` | agent, lead | Closes an open ticket |
-| `POST /tickets/:id/reopen` | agent, lead | Reopens a closed ticket, and says where it went. It goes back to the agent who had it, and waits for them if they're offline or full |
+| `POST /tickets/:id/reopen` | agent, lead | Reopens a closed ticket, and says where it went. It goes back to the agent who had it, and waits for them if they're offline or full. If they've left its team, it goes to the others there |
 | `POST /tickets/:id/send` | lead | Sends a ticket from triage to `team_id` |
 | `POST /tickets/:id/transfer` | agent, lead | Takes a `reason` of 1 to 500 characters, and exactly one of `team_id`, `agent_id` and `"triage": true`. Says where the ticket went. A lead can transfer any ticket that isn't closed, and only a lead can name an agent. The ticket then waits for that agent alone, and shows them as `waits_for`. Transferring an open ticket to its own team hands it back, so that its agent doesn't get it again |
 | `GET /tickets/:id/history` | lead | Says why it went where it did: the rule and the rules' version, who transferred it and why, who reopened it, why it waited, who was skipped and why |

@@ -201,12 +201,18 @@ pub fn reopen(edit tx: Tx, team: LockedTeam, id: Int, by_account: Int) -> Locati
   was = locate(edit tx, id)
   if was.status != :closed { fail not_closed() }
 
-  tx.must_change("""
-    update {access.tickets_to_move()}
-    set status = 'waiting', agent_id = null, waits_for = {was.agent_id} where id = {id}
+  // If they've left the team, nobody is named, and the ticket is for the others.
+  named = tx.one<Int>("""
+    select id from {access.agents_to_serve()} where id = {was.agent_id} and team_id = {team.id}
     """)
 
-  history.record(edit tx, id, :reopened(history.Reopened { by_account }))
+  tx.must_change("""
+    update {access.tickets_to_move()}
+    set status = 'waiting', agent_id = null, waits_for = {named} where id = {id}
+    """)
+
+  removed_agent_id = if named is none { was.agent_id } else { none }
+  history.record(edit tx, id, :reopened(history.Reopened { by_account, removed_agent_id }))
   offer_newcomer(edit tx, team, id)
 }
 

@@ -33,7 +33,9 @@ pub data Queued { because: Holdup }
 pub data Assigned { agent_id: Int, skipped: List<Skip> }
 pub data Removed { agent_id: Int, by_account: Int }
 pub data Closed { by_account: Int }
-pub data Reopened { by_account: Int }
+
+// `removed_agent_id` had the ticket, and isn't named for it since they're no longer in its team.
+pub data Reopened { by_account: Int, removed_agent_id: Int? = none }
 
 // `from_agent_id` held the ticket, and `to_agent_id` was named for it. Triage has no team.
 pub data Transferred {

@@ -185,3 +185,45 @@ test "a reopened ticket doesn't overtake an older one that waits for the drain" 
     expect becomes_true(1s, () => ann.open_tickets() == [4])
   })
 }
+
+test "a reopened ticket goes to the rest of its team if its agent has left, even for another" {
+  (has_joined_tech, is_by_lead) = (each(false, true), each(false, true))
+  with_billing(3, (ann, bo, _) => {
+    _ = submit()
+    _ = ann.close(1)
+    _ = lead().delete("/agents/{ann.id}")
+    if has_joined_tech { _ = scene.join(tech, ann.id, 3) }
+
+    by = if is_by_lead { Account { id: 1, client: lead() } } else { ann }
+    expect reopen(1, by.client).body == `{"id":1,"status":"open","team_id":1,"agent_id":3}`
+    expect bo.open_tickets() == [1] and ann.client.get("/tickets/1").status() == 404
+    expect events_of(1)[3..] == [
+      "\{\"event\":\"reopened\",\"by_account\":{by.id},\"removed_agent_id\":2}",
+      `{"event":"assigned","agent_id":3,"skipped":[]}`,
+    ]
+  })
+}
+
+test "an agent who has left and rejoined gets their reopened ticket" {
+  with_billing(3, (ann, _, _) => {
+    _ = submit()
+    _ = ann.close(1)
+    _ = lead().delete("/agents/{ann.id}")
+    _ = scene.join(billing, ann.id, 3)
+    expect reopen(1).body == open_with_ann
+  })
+}
+
+test "a hand-back lasts even when a reopened ticket has nobody else left, and a lead can end it" {
+  with_billing(3, (ann, bo, cy) => {
+    _ = submit()
+    _ = transfer(1, :team(billing), ann.client)
+    _ = bo.close(1)
+    for agent in [bo, cy] { _ = lead().delete("/agents/{agent.id}") }
+
+    expect reopen(1).body == waiting_in_billing
+    wait(2s)
+    expect events_of(1).last_items(1) == [`{"event":"queued","because":"no_agents"}`]
+    expect transfer(1, :agent(ann.id)).body == open_with_ann
+  })
+}
