@@ -162,6 +162,23 @@ fn Inbox.close(edit self, at: Int, by: Account) {
   ticket.record(event("closed").put("by_account", by.id))
 }
 
+fn Inbox.reopen(edit self, at: Int, by: Account) {
+  (team, had_it) = (@tickets[at].team, @tickets[at].agent)
+  is_hidden = by.id != had_it and @agents.any(agent => agent.id == by.id)
+  status = if is_hidden { 404 } else if @tickets[at].is_closed { 200 } else { 409 }
+  expect scene.reopen(at + 1, by.client).status() == status
+  if status != 200 { return }
+
+  is_in_team = @agents.any(agent => agent.id == had_it and agent.team == team)
+  reopened = event("reopened").put("by_account", by.id)
+  edit ticket = @tickets[at]
+  ticket.record(if is_in_team { reopened } else { reopened.put("removed_agent_id", had_it) })
+  ticket.is_closed = false
+  ticket.agent = 0
+  ticket.named = if is_in_team { had_it } else { 0 }
+  @offer(at, team)
+}
+
 fn Inbox.send(edit self, at: Int, team: Int, by: Account) {
   is_in_triage = @tickets[at].team == 0
   expect scene.send_to(team, at + 1, by.client).status() == if is_in_triage { 200 } else { 409 }
@@ -291,7 +308,7 @@ fn Inbox.take_a_step(
 ) {
   (agent, ticket, team) = (rng.below(@agents.size), rng.below(@tickets.size), 1 + rng.below(2))
   by = leads[rng.below(leads.size)]
-  match rng.below(17 + transfer_weight) {
+  match rng.below(20 + transfer_weight) {
     0..=5 => @submit(rng.below(4) > 0, rng.below(5))
     6..=8 => {
       id = @agents[agent].id
@@ -307,6 +324,15 @@ fn Inbox.take_a_step(
     13 | 14 => @toggle_online(agent)
     15 => @set_rules(if rng.below(4) == 0 { Rule.all.reversed() } else { Rule.all })
     16 => @move(agent, team, by)
+    17..=19 => {
+      closed = List.filled_by(@tickets.size, at => at).filter(at => @tickets[at].is_closed)
+      at = if rng.below(4) == 0 { ticket } else { rng.choice(closed) else ticket }
+      @reopen(at, match rng.below(6) {
+        0 => accounts[@agents[agent].id]
+        1 | 2 => accounts.get(@tickets[at].agent) else by
+        else => by
+      })
+    }
     else => {
       // It's often the oldest that's open, so that one ticket is transferred many times.
       oldest = @tickets.find_where(each => each.agent != 0 and not each.is_closed)
@@ -342,7 +368,7 @@ test "the server agrees with a plain model" {
 
     inbox.submit(true, 3)
     inbox.compare()
-    for _ in 0..185 {
+    for _ in 0..210 {
       inbox.take_a_step(edit rng, leads, accounts, transfer_weight)
       inbox.compare()
     }
