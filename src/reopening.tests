@@ -1,6 +1,7 @@
 import json
 import keys
 import sql
+import tasks
 import server/scenarios { becomes_true, wait }
 import server/test_db
 import ./database
@@ -226,4 +227,80 @@ test "a hand-back lasts even when a reopened ticket has nobody else left, and a 
     expect events_of(1).last_items(1) == [`{"event":"queued","because":"no_agents"}`]
     expect transfer(1, :agent(ann.id)).body == open_with_ann
   })
+}
+
+test "two requests at once reopen a ticket once" {
+  set_time_limit(3m)
+  with_billing(3, (ann, _, _) => {
+    _ = submit()
+    _ = ann.close(1)
+
+    callers = [ann.client, lead()]
+    replies = simulate(only: [], () => tasks.map_index(2, i => reopen(1, callers[i])))
+    expect replies.map(reply => reply.status()).sorted() == [200, 409]
+    expect ann.open_tickets() == [1]
+    expect event_names(1) == "matched_rule assigned closed reopened assigned"
+  })
+}
+
+test "a reopening and a new ticket don't both get an agent's last room" {
+  set_time_limit(3m)
+  with_billing(1, (ann, _, _) => {
+    for _ in 0..3 { _ = submit() }
+    _ = ann.close(1)
+
+    replies = simulate(only: [], () => tasks.map_index(2, i => {
+      if i == 0 { reopen(1) } else { submit() }
+    }))
+
+    expect replies.map(reply => reply.status()) == [200, 201]
+    expect (ann.open_tickets(), scene.ticket_ids(lead(), "status=waiting"))
+      == if replies[0].body == open_with_ann { ([1], [4]) } else { ([4], [1]) }
+  })
+}
+
+test "a ticket that is reopened as its agent is removed ends up with the next in line" {
+  set_time_limit(3m)
+  is_online = each(false, true)
+  with_billing(3, (ann, bo, _) => {
+    _ = submit()
+    _ = ann.close(1)
+    ann.set_online(is_online)
+
+    replies = simulate(only: [], () => tasks.map_index(2, i => {
+      if i == 0 { reopen(1, ann.client) } else { lead().delete("/agents/{ann.id}") }
+    }))
+
+    expect replies.map(reply => reply.status()) == [200, 204]
+    expect becomes_true(2s, () => bo.open_tickets() == [1])
+  })
+}
+
+test "whatever fails, a reopening happens whole and once" {
+  set_time_limit(5m)
+  (closed, reopened) = (
+    "closed 2 matched_rule assigned closed",
+    "open 2 2 matched_rule assigned closed reopened assigned",
+  )
+
+  with_server(() => {
+    ann = scene.add_agent("ann", scene.only_team(), 1)
+    _ = submit()
+    _ = ann.close(1)
+    asker = ann.client.with_header("idempotency-key", "reopen")
+    simulate(() => { _ = reopen(1, asker) })
+
+    expect [closed, reopened].has(first_ticket())
+    expect reopen(1, asker).body == open_with_ann and first_ticket() == reopened
+  })
+}
+
+// Its status, its agent, the agent that it's counted against, and its events.
+fn first_ticket() -> Text {
+  test_db.rows("""
+    select concat_ws(' ', status, agent_id, (select agent_id from assignment where ticket_id = 1),
+      (select string_agg(event->>'event', ' ' order by id) from ticket_event where ticket_id = 1))
+    from ticket where id = 1
+    """)[0][0]
+    else ""
 }

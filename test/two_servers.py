@@ -15,9 +15,9 @@ TOKEN = secrets.token_hex(16)
 PORTS = [int(os.environ["PORT"]), int(os.environ["PORT"]) + 1]
 
 
-def send(method, path, body=None, server=0, key=None):
+def send(method, path, body=None, server=0, key=None, token=TOKEN):
     connection = http.client.HTTPConnection("127.0.0.1", PORTS[server % 2], timeout=180)
-    headers = {"authorization": f"Bearer {TOKEN}", "content-type": "application/json"}
+    headers = {"authorization": f"Bearer {token}", "content-type": "application/json"}
     if key is not None:
         headers["idempotency-key"] = key
     connection.request(method, path, None if body is None else json.dumps(body), headers)
@@ -378,6 +378,47 @@ def a_backlog_that_nobody_can_take_holds_up_no_ticket():
     eventually(lambda: call("GET", f"/tickets/{first['id'] - 19_999}")["agent_id"] == here)
 
 
+def two_copies_reopen_a_ticket_once():
+    team, (ann, _, _) = add_team("reopening", [3] * 3)
+    set_rules(["true"], team)
+    path = f"/tickets/{submit()['id']}"
+    tokens = [call("POST", f"/accounts/{ann}/token")["token"], TOKEN]
+    start = threading.Barrier(2)
+
+    def reopen(server):
+        start.wait()
+        return send("POST", f"{path}/reopen", server=server, token=tokens[server])[0].status
+
+    winners = []
+    for _ in range(50):
+        call("POST", f"{path}/close")
+        statuses = at_once(reopen, range(2))
+        assert sorted(statuses) == [200, 409]
+        winners.append([ann, 1][statuses.index(200)])
+        last = call("GET", f"/teams/{team}")["line"][-1]
+        assert (last["id"], last["open_tickets"]) == (ann, 1)
+
+    events = call("GET", f"{path}/history")["events"][2:]
+    assert [each["event"] for each in events] == ["closed", "reopened", "assigned"] * 50
+    assert [each["by_account"] for each in events[1::3]] == winners
+
+
+def the_largest_team_reopens_the_largest_ticket():
+    team, agents = add_largest_team("thorough", room=1)
+    set_rules(["true"], team)
+    path = f"/tickets/{submit(subject='a' * 1000, body='a' * 100_000)['id']}"
+    shown = call("GET", path)
+    call("POST", f"{path}/close")
+    assert call("POST", f"{path}/reopen")["agent_id"] == agents[-1]
+
+    call("POST", f"{path}/close")
+    newer = submit()["id"]
+    add_backlog(team, 20_000)
+    assert call("POST", f"{path}/reopen")["status"] == "waiting"
+    call("POST", f"/tickets/{newer}/close")
+    eventually(lambda: call("GET", path) == shown)
+
+
 def run(checks):
     servers = [
         subprocess.Popen(
@@ -414,4 +455,6 @@ if __name__ == "__main__":
         transfers_get_through_teams_that_are_never_idle,
         the_largest_teams_take_transfers,
         a_backlog_that_nobody_can_take_holds_up_no_ticket,
+        two_copies_reopen_a_ticket_once,
+        the_largest_team_reopens_the_largest_ticket,
     ])
