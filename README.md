@@ -1,6 +1,6 @@
 # Shared Inbox Router
 
-An HTTP service on Postgres that routes support tickets. The first rule that matches a ticket picks its team, and a ticket that none matches goes to triage. A team's agents get tickets in turn. One who is offline or at capacity is skipped and stays at the front of the line. If nobody has room, the ticket waits in the team's queue, which drains in the background. A ticket can be transferred to another team, to one agent or to triage. Any number of copies can share one database.
+An HTTP service on Postgres that routes support tickets. The first rule that matches a ticket picks its team, and a ticket that none matches goes to triage. A team's agents get tickets in turn. One who is offline or at capacity is skipped and stays at the front of the line. If nobody has room, the ticket waits in the team's queue, which drains in the background. A ticket can be transferred to another team, to one agent or to triage, and a closed one can be reopened. Any number of copies can share one database.
 
 ## Running it
 Postgres 14 or later has to be installed. This serves http://127.0.0.1:8080, on a development database:
@@ -8,7 +8,7 @@ Postgres 14 or later has to be installed. This serves http://127.0.0.1:8080, on 
     export ADMIN_TOKEN=$(openssl rand -hex 16)
     stet run
 
-`stet release` builds it for production, where `DATABASE_URL` names the database. `HOST` and `PORT` say where it listens, and `HOSTS` lists the names that it answers to. Stop any copy from before transfers before making the first one. It can't show a transferred ticket's history, and can fail on a queue whose next ticket isn't for everyone.
+`stet release` builds it for production, where `DATABASE_URL` names the database. `HOST` and `PORT` say where it listens, and `HOSTS` lists the names that it answers to. Stop any copy from before transfers before making the first one. It can't show a transferred ticket's history, and can fail on a queue whose next ticket isn't for everyone. Likewise, a copy from before reopenings can't show a reopened ticket's history.
 
 `ADMIN_TOKEN` is the first lead's token. In another shell that has it:
 
@@ -93,9 +93,10 @@ The proofs about teams cover a team as it's loaded into memory, and some suppose
 - Queues drain, oldest ticket first, even after a crash or a lost reply. The simulation tries a sample of the possible faults.
 - Tickets that nobody can take hold up no others. They're still read past, which adds about 0.1 s to each change for 200,000 of them.
 - A transfer happens whole and once, even beside a crash, a close, a removal or another transfer.
+- A ticket is reopened whole and once, only by a lead or its own agent, and keeps its text, age, history and hand-backs. It's named for the agent who had it, if they're still in its team. From there it's handed out like any other, so the proofs about teams cover that.
 - A history has every move once, in order, with the right rule, version, reason and account. The database only checks that each later move has an event, and not what that says, or that a new ticket has one.
 - A burst for one team is taken in once, and doesn't hold up another team.
 - The tokens that work are just those that `GET /accounts` says exist, and an ended one stays ended.
 - Who may see and change what, and that no reply to another agent or an intake account depends on what a ticket says. Ids count up, so the number of tickets isn't secret.
 
-The tests compare tickets, lines and histories with a plain model over random steps, and run the ordered queries on rows that are stored backwards. test/two_servers.py races two real copies, checks the histories that they leave, and tries bursts, crossing transfers and the largest rules, ticket and team. Run it with `stet test --thorough --scripts`, since its largest burst is too much for an unoptimized build. slow/largest_burst.py, which is run by hand, sends a burst to the largest team.
+The tests compare tickets, lines and histories with a plain model over random steps, and run the ordered queries on rows that are stored backwards. test/two_servers.py races two real copies, checks the histories that they leave, and tries bursts, crossing transfers, racing reopenings and the largest rules, ticket and team. Run it with `stet test --thorough --scripts`, since its largest burst is too much for an unoptimized build. slow/largest_burst.py, which is run by hand, sends a burst to the largest team.
