@@ -61,31 +61,31 @@ A condition is about `channel`, `sender`, `subject`, `body` and `priority`. It c
 Saving gets 400 if any part of a condition compares `channel` by `=`, `!=` or `in` with a text other than "mail" or "web", or compares anything with `null`. No other kind of rule that can't match is looked for, so `priority > 3 and priority < 2` is saved. Rules of those two kinds that were saved earlier are still shown and tried, and have to be corrected before the list is saved again.
 
 ## What's proved, and what's tested
-**Proved about routing:**
-- A new ticket is added for the team of the first rule that matches it, or for triage if none does. "First" goes by the rules' positions, whatever order the database returns them in.
+Below, an agent *may take* a ticket if they're named for it, or if nobody is named and they haven't handed it back.
 
-That proof starts from the rules as they were read, and ends at the call that inserts the ticket. Those statements, and what a condition means, are only tested.
+**Proved about routing:**
+- A new ticket is added for the team of the first rule that matches it, or for triage if none does. "First" goes by the rules' positions, whatever order the database returns them in. Whether a condition matches a ticket is only tested.
 
 **Proved of every change to a team,** including any that's added later:
 - It puts no agent over their capacity, gives no ticket to an offline agent, and gives no open ticket to a second agent.
-- Each ticket that it hands out goes to the first agent in line who is online, has room and may take it, counting the tickets just before it. That agent then holds it, and no other ticket becomes open.
-- Each handout lists everyone who was skipped, once each and in the line's order, with a true reason.
+- Each ticket that it hands out goes to the first agent in line who is online, has room and may take it. That agent then holds it, and no other ticket becomes open.
+- It lists everyone who was skipped for a ticket, once each and in the line's order, with a true reason.
 - An agent who receives a ticket goes to the back of the line, a newcomer starts there, and nobody else's place changes.
-- An open ticket stays open, unless the change reports closing or transferring it, or its agent leaves the team.
+- An open ticket stays with its agent, unless it's being closed or transferred, or they leave the team.
 
-**Proved of the changes that there are today:**
-- A batch of waiting tickets is handed out in its order. None of it is left while an agent who may take it is online and has room, and nobody gets one while an earlier one that they may take is left. That the batch has the oldest tickets that someone can take is only tested.
-- The reason that a team gives for a wait is true of the agents who may take the ticket. For "older tickets first", that means one of them has room. That older tickets are waiting is only tested.
-- Adding, changing or removing an agent sets just what was asked, and leaves the other agents alone. A team refuses only an agent it already has, a 201st agent, a change to one it doesn't have, a capacity below what's held, or freeing the room of a ticket that isn't open. What a route refuses before that is only tested.
+**Proved about queues and agents:**
+- A queue is served up to 20 tickets at a time, and those are handed out in order. None of them is left while an agent who may take it is online and has room, and nobody gets one while an earlier one that they may take is left. That they're the oldest tickets that someone can take is only tested.
+- The reason given for a wait is true of the agents who may take the ticket. For "older tickets first", it's proved that one of them has room, and only tested that older tickets are waiting.
+- Adding, changing or removing an agent sets just what was asked, and leaves the other agents alone.
+- A team refuses only these: an agent it already has, a 201st agent, a change to an agent it doesn't have, a capacity below what the agent holds, and closing a ticket that isn't open. A route's own refusals, such as 403, are only tested.
 
 **Proved about transfers:**
-- Afterward the ticket waits for just the agent who was named, if any. A hand-back is kept until the ticket leaves its team or that agent is named, and no longer.
+- A transfer names just the agent who was asked for, if any. That the ticket reaches the team that was asked for is only tested.
+- A transfer keeps the ticket's hand-backs, but ends them all if it leaves its team, and ends that of an agent who is named. That they outlast a close, a reopening or a removal is only tested.
 - Straight after a transfer within a team, the agent who held the ticket may not take it.
 - A closed ticket is refused, and so is a transfer that changes nothing. The other refusals, including a hand-back that leaves nobody to take the ticket, are only tested.
 
-Reading and saving a ticket's naming and hand-backs is only tested, so "may take" above goes by those as they were read.
-
-The proofs about teams cover a team as it's loaded into memory, and some suppose that it was stored within its capacities. Locking, loading and saving it are only tested. So is passing a request's values to a change, and copying its result to the ticket and its history.
+**Where all of these proofs stop.** They cover what's decided from the rules, the team and the ticket once those have been read, and some suppose that nobody in the team was already over capacity. The work around each decision is only tested: locking and reading the right rows, passing on the request's values and who may take the ticket, and saving the result in the team, the ticket and its history.
 
 **Checked at run time:** The database refuses a ticket that isn't with exactly one agent or in exactly one queue, an open ticket that isn't counted against its agent, a ticket that's with an agent who handed it back, and one that waits for an agent outside its team. It also refuses any change to a ticket's status, team, agent or named agent that isn't followed by an event of its own, whichever route or job makes it. Capacities are checked again whenever a team is saved.
 
@@ -95,8 +95,8 @@ The proofs about teams cover a team as it's loaded into memory, and some suppose
 - A transfer happens whole and once, even beside a crash, a close, a removal or another transfer.
 - A ticket is reopened whole and once, only by a lead or its own agent, and keeps its text, age, history and hand-backs. It's named for the agent who had it, if they're still in its team. From there it's handed out like any other, so the proofs about teams cover that.
 - A history has every move once, in order, with the right rule, version, reason and account. The database only checks that each later move has an event, and not what that says, or that a new ticket has one.
-- A burst for one team is taken in once, and doesn't hold up another team.
+- A burst for one team is taken in once, and doesn't hold up another team. With many long rules it can, as REVIEWS.md shows.
 - The tokens that work are just those that `GET /accounts` says exist, and an ended one stays ended.
-- Who may see and change what, and that no reply to another agent or an intake account depends on what a ticket says. Ids count up, so the number of tickets isn't secret.
+- Who may see and change what, and that no reply to another agent or an intake account gives away what a ticket says. Whoever hands one in is told where it went. Ids count up, so the number of tickets isn't secret.
 
 The tests compare tickets, lines and histories with a plain model over random steps, and run the ordered queries on rows that are stored backwards. test/two_servers.py races two real copies, checks the histories that they leave, and tries bursts, crossing transfers, racing reopenings and the largest rules, ticket and team. Run it with `stet test --thorough --scripts`, since its largest burst is too much for an unoptimized build. slow/largest_burst.py, which is run by hand, sends a burst to the largest team.
