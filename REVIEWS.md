@@ -1,5 +1,38 @@
 # Reviews
 
+## 2027-01-07, of 60812f3
+Two bugs: a replaced token can take its account back, and a very large backlog slows every team. I saw no ticket lost, doubled or sent to the wrong team.
+
+**Tried,** on the built program with Postgres 15, on four cores, where the review below didn't look:
+- Replacing a token, and not only deleting it, during a request.
+- 2,000 random conditions on 8,000 tickets against a separate model, conditions around the deepest nesting, extreme numbers, broken Unicode and odd paging.
+- Bursts for triage, for 30 teams, for two teams at once, of fully escaped bodies, and in Russian and Chinese.
+- Races through two copies: one account joining two teams, four saves of the rules, and 30 tickets with one key.
+- A team locked for 50 s, a copy frozen during a drain, and long queues for named agents in the largest team.
+- A large backlog together with many closed tickets.
+
+### Bugs
+**1. A lead's token that has been replaced can still issue a token, so whoever stole it keeps the account.**
+- Input: account 2 is a lead with the token T. With T, begin `POST /accounts/2/token` with `Content-Length: 2`, and send only `{`. The admin now calls `POST /accounts/2/token`, and gets the token N. From then on, new requests with T get 401. Then send the `}`.
+- Right answer: 401, and N goes on working. README.md says that issuing a token "ends the account's last one". By NOTES.md an ended token never works again (rule 9), and a request already sent may finish "unless it's to issue a token".
+- What it did: 201, with a new token that works as a lead. N then got 401, so the rightful lead is locked out, though the admin was told 201.
+- The same happens if the admin deletes the token and then issues one, and T can issue another lead's token this way too. A request that was held for 2 s worked, and one held for 8 s timed out.
+- No held request is needed. A client that kept replacing its own token in a loop outlived the admin's `POST` in 67 tries of 100. Against `DELETE` alone it was 0 of 100.
+
+**2. One team's very large backlog makes every team about 100 times slower, and most of a burst is refused.**
+- Input: two teams of 10 agents, each with a million closed tickets. The first is full, and has 200,000 newer tickets waiting. The second has room and an empty queue. I added the closed, open and waiting tickets by SQL, as test/two_servers.py does, and ran `vacuum analyze ticket`. Send 300 small tickets at once for the first team, and meanwhile single ones for the second. There are two short rules.
+- Right answer: 201 for all 300, and the second team's within a second (rule 8). README.md puts the cost of 200,000 waiting tickets at about 0.1 s, and that's for ones that have to be read past.
+- What it did: after two minutes, 120 had got 201, and 180 got 503. The second team's tickets took up to 1.35 s. In a burst for the second team, which has no backlog, 202 of 300 got 503. With no burst, one ticket for either team took 1.0 s, against 0.01 s with no backlog.
+- It comes on suddenly: with 100,000 waiting, a ticket took 0.01 to 0.04 s. With a million closed tickets in all and 200,000 waiting, it took about 0.5 s, and a burst was all taken in, in 93 s. It takes an old database and a flood, such as a mail loop.
+
+### For the owner to decide
+README.md or NOTES.md allows each of these, and each could hurt a user.
+- **A lead who is leaving can hide a second account's origin.** Lead 2 adds lead 3 and issues its token, and 3 then replaces its own. `GET /accounts` now says that 3 issued it, and nothing there points to 2. It still works once 2's token is ended.
+- **A mail with an empty sender, as a bounce has, or a body over 100,000 bytes, gets 400.** It reaches neither a team nor triage, unless the gateway changes it and sends it again.
+- **An agent can transfer a ticket to a team that has no agents.** It gets 200 and waits there, where only a lead can see it, though a hand-back that leaves nobody to take it is refused.
+- **Spam in triage can't be closed** (409). A lead has to get it to an agent first, which takes that agent's turn.
+- **`_` in a `like` matches any character, and README.md doesn't say so.** `sender like "no_reply@%"` also takes "no-reply@x.org".
+
 ## 2027-01-07, of 8e33228
 Two minor bugs, both under heavy use. I saw no ticket lost, doubled or given to the wrong agent.
 
