@@ -1,7 +1,7 @@
 import keys
 import random
 import tasks
-import server/scenarios { TestClient }
+import server/scenarios { Reply, TestClient, wait }
 import ./scene { lead, ticket_ids, with_server, with_token }
 
 with scenarios
@@ -104,5 +104,34 @@ test "a lead can't keep a way in by replacing their token just as it's ended" {
     if replaced.status() != 401 {
       expect with_token("lee", replaced.text_at("token")).get("/teams").status() == 401
     }
+  })
+}
+
+// The server knows who is asking at once, but gets the end of the body only after `meanwhile`.
+fn ask_for_token_slowly(id: Int, by: TestClient, meanwhile: fn()) -> Reply {
+  (_, reply) = tasks.all(
+    () => {
+      wait(500ms)
+      meanwhile()
+    },
+    () => by.with_slow_body(1s).post("/accounts/{id}/token", `{}`),
+  )
+
+  reply
+}
+
+test "a token that is replaced during a request issues no other" {
+  (target, is_deleted_first) = (each(2, 3), each(false, true))
+  with_server(() => {
+    (lee, max) = (scene.add_account("lee", "lead"), scene.add_account("max", "lead"))
+    var rightful = lee.client
+    held = ask_for_token_slowly(target, lee.client, () => {
+      if is_deleted_first { expect lead().delete("/accounts/2/token").status() == 204 }
+      rightful = issue_token(2, lead())
+    })
+
+    expect held.status() == 401
+    expect rightful.get("/teams").status() == 200 and max.client.get("/teams").status() == 200
+    expect lead().get("/accounts").int_at("items.1.token_issued_by") == 1
   })
 }
