@@ -2,6 +2,7 @@ import keys
 import random
 import tasks
 import server/scenarios { Reply, TestClient, wait }
+import server/test_db
 import ./scene { lead, ticket_ids, with_server, with_token }
 
 with scenarios
@@ -133,5 +134,81 @@ test "a token that is replaced during a request issues no other" {
     expect held.status() == 401
     expect rightful.get("/teams").status() == 200 and max.client.get("/teams").status() == 200
     expect lead().get("/accounts").int_at("items.1.token_issued_by") == 1
+  })
+}
+
+// Lee's account is 2, and Max's is 3.
+type TokenChange =
+  | nothing
+  | admin_ends
+  | admin_replaces
+  | max_replaces
+  | lee_replaces
+  | max_is_replaced
+
+// `tokens` has the latest that was issued for Lee and for Max, whether or not it still works.
+fn TokenChange.make(self, edit tokens: List<TestClient>) {
+  (by, id) = match self {
+    :nothing => return
+    :admin_ends => {
+      expect lead().delete("/accounts/2/token").status() == 204
+      return
+    }
+    :admin_replaces => (lead(), 2)
+    :max_replaces => (tokens[1], 2)
+    :lee_replaces => (tokens[0], 2)
+    :max_is_replaced => (lead(), 3)
+  }
+
+  if works(by) { tokens[id - 2] = issue_token(id, by) }
+}
+
+fn works(client: TestClient) -> Bool { client.get("/teams").status() == 200 }
+
+fn stored_tokens() -> List<List<Text?>> {
+  test_db.rows("select token_hash::text, token_issued_by from account order by id")
+}
+
+test "a request issues a token just if its own still works, whatever has happened since it began" {
+  set_time_limit(2m)
+  changes = [each(TokenChange.all), each(TokenChange.all)]
+  with_server(() => {
+    var tokens = ["lee", "max"].map(name => scene.add_account(name, "lead").client)
+    _ = scene.add_account("ann", "agent")
+
+    for target in 2..=4 {
+      asker = issue_token(2, lead())
+      tokens[0] = asker
+      tokens[1] = issue_token(3, lead())
+      var still_worked = false, before = stored_tokens()
+      held = ask_for_token_slowly(target, asker, () => {
+        for change in changes { change.make(edit tokens) }
+        still_worked = works(asker)
+        before = stored_tokens()
+      })
+
+      if still_worked {
+        expect works(with_token("new", held.text_at("token")))
+      } else {
+        expect held.status() == 401 and stored_tokens() == before
+      }
+    }
+  })
+}
+
+test "of two requests that end each other's token, one gets a token that works and the other 401" {
+  set_time_limit(2m)
+  is_one_lead = each(true, false)
+  with_server(() => {
+    (lee, max) = (scene.add_account("lee", "lead"), scene.add_account("max", "lead"))
+    askers = if is_one_lead { [lee, lee] } else { [lee, max] }
+    replies = simulate(only: [], () => tasks.map_index(2, i => {
+      askers[i].client.post("/accounts/{askers[1 - i].id}/token", "")
+    }))
+
+    expect replies.map(reply => reply.status()).sorted() == [201, 401]
+    for reply in replies.filter(reply => reply.status() == 201) {
+      expect works(with_token("winner", reply.text_at("token")))
+    }
   })
 }

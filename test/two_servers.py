@@ -419,6 +419,48 @@ def the_largest_team_reopens_the_largest_ticket():
     eventually(lambda: call("GET", path) == shown)
 
 
+def replace_token(id, token=TOKEN, server=0):
+    """Returns the new token, or none if the request got 401."""
+    reply, text = send("POST", f"/accounts/{id}/token", server=server, token=token)
+    assert reply.status in (201, 401), (reply.status, text)
+    return json.loads(text).get("token")
+
+
+def works(token):
+    return send("GET", "/teams", token=token)[0].status == 200
+
+
+def two_copies_replace_a_token_once():
+    lee = call("POST", "/accounts", {"name": "lee", "role": "lead"})["id"]
+    token = replace_token(lee)
+    start = threading.Barrier(2)
+
+    def replace(server):
+        start.wait()
+        return replace_token(lee, token, server)
+
+    for _ in range(50):
+        [token] = filter(None, at_once(replace, range(2)))
+        assert works(token)
+
+
+def a_thief_who_keeps_replacing_a_token_loses_it():
+    lee = call("POST", "/accounts", {"name": "lee", "role": "lead"})["id"]
+
+    def keep_replacing(stolen):
+        while len(stolen) < 1000 and (token := replace_token(lee, stolen[-1], len(stolen))):
+            stolen.append(token)
+
+    for n in range(100):
+        stolen = [replace_token(lee)]
+        thief = threading.Thread(target=keep_replacing, args=[stolen])
+        thief.start()
+        time.sleep(n % 10 / 1000)
+        rightful = replace_token(lee, server=n)
+        thief.join()
+        assert works(rightful) and not any(map(works, stolen))
+
+
 def run(checks):
     servers = [
         subprocess.Popen(
@@ -457,4 +499,6 @@ if __name__ == "__main__":
         a_backlog_that_nobody_can_take_holds_up_no_ticket,
         two_copies_reopen_a_ticket_once,
         the_largest_team_reopens_the_largest_ticket,
+        two_copies_replace_a_token_once,
+        a_thief_who_keeps_replacing_a_token_loses_it,
     ])
