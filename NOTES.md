@@ -13,7 +13,7 @@
 6. A lead can see why each ticket went where it did, and a ticket never moves without an event in its history.
 7. An agent sees, closes, reopens and transfers only their own tickets. Only leads choose an agent for a ticket, or change teams and rules.
 8. A burst of up to 300 tickets for one team is all taken in, and meanwhile other teams' tickets are answered within a second. The second needn't hold for the largest rules and tickets together.
-9. An ended token never works again, and no list shows a token or its hash.
+9. A token that has been ended or replaced never works again, and never issues another, even by a request that began earlier. No list shows a token or its hash.
 10. A ticket is never given to an agent who may not take it. If an agent is named for it, only they may. Otherwise anyone in its team may, except those who have handed it back.
 11. A transfer happens whole or not at all, and puts nobody over capacity.
 12. A reopened ticket keeps its id, its text, its age and all of its history.
@@ -39,7 +39,7 @@
 - Reopening a ticket names the agent who had it when it was closed, whoever closed it, and doesn't run the rules again. They get it at once, unless they're offline or full, or older tickets come first (rule 5). Then the reply says `waiting`, and its history has `queued` before `assigned`. Its `transfer_reason` and its hand-backs are as they were.
 - If that agent isn't in the ticket's team when it's reopened, nobody is named, and `reopened` has their id as `removed_agent_id`. One who has left and rejoined gets it back.
 - An agent who goes offline keeps their open tickets. One who is removed from a team keeps their token, and can still read and reopen their closed tickets.
-- Ending a lead's token doesn't end those that they issued. A request that they had already sent may still finish, unless it's to issue a token.
+- Ending or replacing a lead's token doesn't end those that they issued. A request that they had already sent may still finish, unless it's to issue a token.
 - Teams, accounts and tickets are never deleted, and two teams can't have the same name.
 - A priority is any whole number that fits in 64 bits, and is 0 if it's left out.
 - A rule is refused when it's saved if it names an unknown field or team, or compares text with a number. So is a `like` on the body, or one whose pattern is a field, since a sender could make those very slow.

@@ -18,8 +18,11 @@ pub type Role = intake | agent | lead
 pub Role is Json
 pub Role is Row
 
-pub type Lead = Staff<Text>
-pub type AgentOrLead = verbs.HasRole<Text, 1>
+// An account, and the hash of the token that it signed in with. The admin's isn't stored.
+pub type Identity { account_id: Int, token_hash: [u8; 32]? }
+
+pub type Lead = Staff<Identity>
+pub type AgentOrLead = verbs.HasRole<Identity, 1>
 
 expect Int(Role.agent) == 1
 
@@ -31,24 +34,28 @@ pub const admin_id = 1
 data TokenOwner is Row { id: Int, role: Role }
 
 // The admin's token is a setting. Every other is stored, as its hash.
-pub fn sign_in(request: http.SignInRequest, admin_token: keys.Key) -> auth.SignIn<Text> {
+pub fn sign_in(request: http.SignInRequest, admin_token: keys.Key) -> auth.SignIn<Identity> {
   proof = auth.verify_key("ADMIN_TOKEN", request.bearer(), admin_token) catch e {
     return auth.key_unavailable(e)
   }
 
   if proof is not none {
-    return auth.by_proof_lookup(proof, _ => :found("{admin_id}", Int(Role.lead)))
+    admin = Identity { account_id: admin_id, token_hash: none }
+    return auth.by_proof_lookup_with_id(proof, _ => :found(admin, Int(Role.lead)), name_of)
   }
 
-  auth.by_hash(request.bearer(), hash => {
-    owner = Accounts.whole().find_by_token<TokenOwner>("token_hash", hash) else return :unknown
-    :found("{owner.id}", Int(owner.role))
-  })
+  auth.by_hash_with_id(request.bearer(), find_owner, name_of)
 }
 
-pub fn account_id(caller_id: Str) -> Int {
-  caller_id.to_int() else panic("sign_in names each caller by their account's id")
+fn find_owner(take hash: [u8; 32]) -> auth.LookupResult<Identity> {
+  owner = Accounts.whole().find_by_token<TokenOwner>("token_hash", hash) else return :unknown
+  :found(Identity { account_id: owner.id, token_hash: hash }, Int(owner.role))
 }
+
+// Idempotency keys go by this, so they outlast a change of token.
+fn name_of(caller: Identity) -> Text { "{caller.account_id}" }
+
+pub fn account_id(caller: Identity) -> Int { caller.account_id }
 
 // ## Tables
 
@@ -61,6 +68,15 @@ Accounts is tables.OfMember {
 
 pub fn accounts(lead: Lead) -> sql.Writable<Accounts, sql.Everyone> {
   Accounts.whole().for_staff(lead)
+}
+
+// The lead's own account, or no row if the token that they signed in with has since been ended or
+// replaced.
+pub fn account_with_same_token(lead: Lead) -> sql.Rows<Accounts> {
+  caller = lead.id
+  accounts(lead)
+    .read_only()
+    .where("id = {caller.account_id} and token_hash is not distinct from {caller.token_hash}")
 }
 
 pub type Teams {}

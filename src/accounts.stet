@@ -8,9 +8,9 @@ import server/http { Created }
 import server/owned
 import server/row
 import server/verbs { Verbs }
-import ./access { Lead, Role }
+import ./access { Identity, Lead, Role }
 
-pub fn add_routes(edit router: http.Router<Text>) {
+pub fn add_routes(edit router: http.Router<Identity>) {
   router.change("POST /accounts", add_account)
   router.read("GET /accounts", list_accounts)
   router.change("DELETE /accounts/:id/token", end_token)
@@ -49,14 +49,14 @@ fn replace_token(lead: Lead, edit tx: Tx, id: Int) -> http.Response {
   check_not_admin(id)
   issuer = access.account_id(lead.id)
 
-  // The issuer's own token may have been ended since they signed in, or be ending now. Both rows
-  // are locked in one order, so that two leads who issue each other's don't deadlock.
-  with_tokens = tx.all<Int>("""
-    select id from {access.accounts(lead)} where id in ({issuer}, {id}) and token_hash is not null
+  // The lock keeps the issuer's own token from changing after it's checked. Both rows are locked in
+  // one order, so that two leads who issue each other's don't deadlock.
+  _ = tx.all<Int>("""
+    select id from {access.accounts(lead)} where id in ({issuer}, {id})
     order by id for no key update
     """)
 
-  if issuer != access.admin_id and not with_tokens.has(issuer) {
+  if tx.one<Int>("select id from {access.account_with_same_token(lead)}") is none {
     fail error.new(401, "your token has been ended")
   }
 

@@ -3,13 +3,13 @@ import error
 import json { Json }
 import server/db { Tx }
 import server/http { Created }
-import ./access { AgentOrLead, Lead, Role }
+import ./access { AgentOrLead, Identity, Lead, Role }
 import ./dispatch
 import ./locked_team { LockedTeam }
 import ./roster { Capacity, Roster }
 import ./team_routes
 
-pub fn add_routes(edit router: http.Router<Text>) {
+pub fn add_routes(edit router: http.Router<Identity>) {
   team_routes.change(edit router, "POST /teams/:team_id/agents", add_agent)
   team_routes.change(edit router, "PATCH /agents/:id", change_agent)
   team_routes.change(edit router, "DELETE /agents/:id", remove_agent)

@@ -9,7 +9,7 @@ import server/config
 import server/db { Db }
 import server/http
 import server/slots
-import ./access { Role }
+import ./access { Identity, Role }
 import ./accounts
 import ./agents
 import ./database
@@ -23,7 +23,7 @@ import ./tickets
 // transaction, which the database would end for being idle.
 claim before routing.Condition.matches(_, _) inside http.Request.compute { true }
 
-fn add_routes(edit router: http.Router<Text>) {
+fn add_routes(edit router: http.Router<Identity>) {
   accounts.add_routes(edit router)
   teams.add_routes(edit router)
   agents.add_routes(edit router)

@@ -6,10 +6,10 @@ import server/db { Tx }
 import server/http
 import server/row
 import server/verbs { Verbs }
-import ./access { Lead }
+import ./access { Identity, Lead }
 import ./routing { Condition, Message }
 
-pub fn add_routes(edit router: http.Router<Text>) {
+pub fn add_routes(edit router: http.Router<Identity>) {
   router.query("GET /rules", show_current)
   router.query("GET /rules/:version", show_version)
   router.with(

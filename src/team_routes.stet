@@ -15,6 +15,7 @@ import server/repeats
 import server/row_ids { Searchable }
 import server/slots
 import server/verbs { Caller, Outcome }
+import ./access { Identity }
 import ./locked_team { Busy }
 
 // Each team has one of each line, so that its agents don't wait behind a burst of tickets. The
@@ -28,8 +29,8 @@ const longest_wait = 2m
 // This is the server's usual limit on a whole request.
 const longest_step = 30s
 
-pub fn change<W: Caller<Text>, A: record of Input, R: Searchable + Outcome of db.Recorded>(
-  edit router: http.Router<Text>,
+pub fn change<W: Caller<Identity>, A: record of Input, R: Searchable + Outcome of db.Recorded>(
+  edit router: http.Router<Identity>,
   route: Route<W, A>,
   handler: pure fn(W, edit Tx, ..A) -> R fails error.Error | Busy allowing marks.InTx,
 ) {
@@ -46,8 +47,8 @@ pub fn change<W: Caller<Text>, A: record of Input, R: Searchable + Outcome of db
 
 // Like `change`, for a new ticket. `judge` runs first, outside the transaction, and a repeat of a
 // request that has finished skips it.
-pub fn intake<W: Caller<Text>, A: record of Input, V: Owned, R: Searchable + Outcome of db.Recorded>(
-  edit router: http.Router<Text>,
+pub fn intake<W: Caller<Identity>, A: record of Input, V: Owned, R: Searchable + Outcome of db.Recorded>(
+  edit router: http.Router<Identity>,
   route: Route<W, A>,
   judge: concurrent fn(..A) -> V fails error.Error,
   handler: pure fn(W, edit Tx, V) -> R fails error.Error | Busy allowing marks.InTx,
@@ -71,7 +72,7 @@ pub fn intake<W: Caller<Text>, A: record of Input, V: Owned, R: Searchable + Out
 data IsNew {}
 
 // If the request's key is unused, this leaves it free.
-fn earlier_reply<W: Caller<Text>, A: record of Input, R: Searchable + Outcome of db.Recorded>(
+fn earlier_reply<W: Caller<Identity>, A: record of Input, R: Searchable + Outcome of db.Recorded>(
   call: http.Call<W.By>,
   use: repeats.Use,
 ) -> Response? {
@@ -79,7 +80,7 @@ fn earlier_reply<W: Caller<Text>, A: record of Input, R: Searchable + Outcome of
   attempt<W, A, R, IsNew>(call, use, (_, _) => fail IsNew {}) catch IsNew(_) { return none }
 }
 
-fn in_turn<W: Caller<Text>, A: record of Input, R: Searchable + Outcome of db.Recorded>(
+fn in_turn<W: Caller<Identity>, A: record of Input, R: Searchable + Outcome of db.Recorded>(
   line: slots.Limit,
   call: http.Call<W.By>,
   use: repeats.Use,
@@ -129,23 +130,28 @@ pub fn too_busy() -> error.Error {
 }
 
 // One transaction, or the first reply if the request's key has been used.
-fn attempt<W: Caller<Text>, A: record of Input, R: Searchable + Outcome of db.Recorded, E>(
+fn attempt<W: Caller<Identity>, A: record of Input, R: Searchable + Outcome of db.Recorded, E>(
   call: http.Call<W.By>,
   use: repeats.Use,
   run: marks.ChangeBy<W, Tx, R, E>,
 ) -> Response {
   tasks.limit_waits(longest_step, () => {
-    verbs.change_once<http.Router<Text>, W, A, R, E>(call, repeats.key_sent(call, use), use, run)
+    verbs.change_once<http.Router<Identity>, W, A, R, E>(
+      call,
+      repeats.key_sent(call, use),
+      use,
+      run,
+    )
   })
 }
 
 // A method and a path, which is checked against the handler as the router's own are.
-pub type Route<W: Caller<Text>, A> { planned: read http.Planned<http.Writes, W.By> }
+pub type Route<W: Caller<Identity>, A> { planned: read http.Planned<http.Writes, W.By> }
 
-pub Route<W: Caller<Text>, A: record of Input> is FromLiteral<()> {
+pub Route<W: Caller<Identity>, A: record of Input> is FromLiteral<()> {
   fn plan(pieces: [Str], _known: [type_parts.Nothing?]) -> http.Planned<http.Writes, W.By>
       fails type_parts.Refused {
-    http.plan<http.Writes, Text, W.By>(
+    http.plan<http.Writes, Identity, W.By>(
       pieces[0],
       W.checks,
       http.taken_by<A>,

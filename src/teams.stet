@@ -7,9 +7,9 @@ import server/http { Created }
 import server/owned
 import server/row_ids { Id }
 import server/verbs { Verbs }
-import ./access { AgentOrLead, Lead, Teams }
+import ./access { AgentOrLead, Identity, Lead, Teams }
 
-pub fn add_routes(edit router: http.Router<Text>) {
+pub fn add_routes(edit router: http.Router<Identity>) {
   router.change("POST /teams", add_team)
   router.read("GET /teams", list_teams)
   router.query("GET /teams/:id", show_team)

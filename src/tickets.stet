@@ -8,7 +8,7 @@ import server/http { Created, SignedIn }
 import server/owned
 import server/slots
 import server/verbs { Verbs }
-import ./access { AgentOrLead, Lead }
+import ./access { AgentOrLead, Identity, Lead }
 import ./agents
 import ./dispatch { Location, Status }
 import ./history
@@ -18,7 +18,7 @@ import ./routing { Channel, Message }
 import ./rules { Verdict }
 import ./team_routes
 
-pub fn add_routes(edit router: http.Router<Text>) {
+pub fn add_routes(edit router: http.Router<Identity>) {
   // There's room for the largest ticket with every character escaped, and for the slowest rules.
   router.with(http.Options { max_body: 1 << 20, cpu: 10s }, group => {
     team_routes.intake(edit group, "POST /tickets", judge, submit)
@@ -42,7 +42,7 @@ fn judge(request: http.Request, message: Message) -> Verdict {
     else fail team_routes.too_busy()
 }
 
-fn submit(_: SignedIn<Text>, edit tx: Tx, verdict: Verdict) -> Created<Location> {
+fn submit(_: SignedIn<Identity>, edit tx: Tx, verdict: Verdict) -> Created<Location> {
   Created(dispatch.receive(edit tx, verdict))
 }
 
