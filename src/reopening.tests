@@ -6,7 +6,9 @@ import server/scenarios { becomes_true, wait }
 import server/test_db
 import ./database
 import ./main
-import ./scene { Account, events_of, lead, line_of, reopen, submit, transfer, with_server }
+import ./scene {
+  Account, events_of, lead, line_of, reopen, submit, ticket_ids, transfer, with_server,
+}
 
 with scenarios
 with Keys, keys.KeyChecks = scene.server_keys()
@@ -145,7 +147,7 @@ test "a reopened ticket waits for its agent while they're full, ahead of newer t
     expect reopen(1, ann.client).body == waiting_in_billing and line_of(billing) == line
     expect lead().get("/tickets/1").int_at("waits_for") == ann.id
     expect events_of(1)[4..] == [`{"event":"queued","because":"all_online_are_full"}`]
-    expect reopen(1).status() == 409 and reopen(1, ann.client).status() == 404
+    expect reopen(1).status() == 409 and reopen(1, ann.client).status() == 409
 
     _ = bo.close(2)
     expect becomes_true(1s, () => bo.open_tickets() == [5])
@@ -153,6 +155,63 @@ test "a reopened ticket waits for its agent while they're full, ahead of newer t
     _ = ann.close(4)
     expect becomes_true(1s, () => ann.open_tickets() == [1])
     expect event_names(1) == "matched_rule assigned closed reopened queued assigned"
+  })
+}
+
+// Ann and Bo have room for one ticket each. She holds 3, he holds 2, and 1 waits for her.
+fn with_ticket_waiting_for_ann(steps: fn(Account, Account)) {
+  with_billing(1, (ann, bo, cy) => {
+    _ = lead().delete("/agents/{cy.id}")
+    _ = lead().post("/tickets", `{"channel":"web","sender":"kim","subject":"Hi","body":"It broke"}`)
+    for _ in 0..2 { _ = submit() }
+    _ = ann.close(1)
+    expect becomes_true(1s, () => ann.open_tickets() == [3])
+    expect reopen(1, ann.client).body == waiting_in_billing
+    steps(ann, bo)
+  })
+}
+
+test "an agent reads and lists a ticket that waits for them, but can't change it yet" {
+  with_ticket_waiting_for_ann((ann, bo) => {
+    shown = ann.client.get("/tickets/1")
+    expect shown.status() == 200 and shown.text_at("body") == "It broke"
+    expect shown.text_at("status") == "waiting" and shown.int_at("waits_for") == ann.id
+
+    expect ticket_ids(ann.client) == [1, 3] and ticket_ids(ann.client, "status=waiting") == [1]
+    expect ann.open_tickets() == [3] and ticket_ids(ann.client, "agent_id={ann.id}") == [3]
+    next = ann.client.get("/tickets?limit=1").text_at("next")
+    expect ticket_ids(ann.client, "limit=1&after={next}") == [3]
+
+    before = scene.all_rows()
+    for (agent, status) in [(ann, 409), (bo, 404)] {
+      expect agent.close(1).status() == status and reopen(1, agent.client).status() == status
+      expect transfer(1, :triage, agent.client).status() == status
+    }
+
+    // These faults come before a 409.
+    expect transfer(1, :agent(bo.id), ann.client).status() == 403
+    expect transfer(1, :team(99), ann.client).status() == 404
+    expect bo.client.get("/tickets/1").status() == 404 and scene.all_rows() == before
+
+    _ = bo.close(2)
+    wait(2s)
+    expect ticket_ids(ann.client, "status=waiting") == [1]
+    _ = ann.close(3)
+    expect becomes_true(1s, () => ann.open_tickets() == [1])
+  })
+}
+
+test "an agent sees a ticket only for as long as it waits for them" {
+  with_ticket_waiting_for_ann((ann, bo) => {
+    expect transfer(1, :agent(bo.id)).body == waiting_in_billing
+    expect bo.client.get("/tickets/1").status() == 200 and ticket_ids(bo.client) == [1, 2]
+    expect ann.client.get("/tickets/1").status() == 404 and ticket_ids(ann.client) == [3]
+
+    _ = lead().delete("/agents/{bo.id}")
+    for path in ["/tickets/1", "/tickets/2"] {
+      expect lead().get(path).json_at("waits_for") == "null"
+      expect ann.client.get(path).status() == 404 and bo.client.get(path).status() == 404
+    }
   })
 }
 
@@ -254,7 +313,7 @@ test "a reopening and a new ticket don't both get an agent's last room" {
     }))
 
     expect replies.map(reply => reply.status()) == [200, 201]
-    expect (ann.open_tickets(), scene.ticket_ids(lead(), "status=waiting"))
+    expect (ann.open_tickets(), ticket_ids(lead(), "status=waiting"))
       == if replies[0].body == open_with_ann { ([1], [4]) } else { ([4], [1]) }
   })
 }

@@ -124,7 +124,7 @@ test "a ticket waits for its named agent, until they get it or are removed" {
 
     expect transfer(1, :agent(bo.id)).body
       == `{"id":1,"status":"waiting","team_id":1,"agent_id":null}`
-    expect last_event(1) == queued("all_offline") and bo.client.get("/tickets/1").status() == 404
+    expect last_event(1) == queued("all_offline") and bo.client.get("/tickets/1").status() == 200
     expect lead().get("/tickets/1").int_at("waits_for") == bo.id
     expect lead().get("/tickets").int_at("items.0.waits_for") == bo.id
     expect submit().int_at("agent_id") == ann.id and submit().text_at("status") == "waiting"
