@@ -65,6 +65,13 @@ fn Inbox.held_by(self, agent: Int) -> Int {
   @tickets.count(ticket => ticket.agent == agent and not ticket.is_closed)
 }
 
+// Every agent is in a team at each step, and no lead is.
+fn Inbox.is_agent(self, account: Account) -> Bool { @agents.any(agent => agent.id == account.id) }
+
+fn Inbox.is_hidden(self, ticket: Ticket, from: Account) -> Bool {
+  @is_agent(from) and ticket.agent != from.id and ticket.named != from.id
+}
+
 fn Inbox.drain(edit self) {
   for at in 0..@tickets.size {
     if @tickets[at].agent != 0 { continue }
@@ -153,18 +160,19 @@ fn Inbox.offer(edit self, at: Int, team: Int) {
 }
 
 fn Inbox.close(edit self, at: Int, by: Account) {
-  edit ticket = @tickets[at]
-  is_open = ticket.agent != 0 and not ticket.is_closed
-  expect by.close(at + 1).status() == if is_open { 200 } else { 409 }
-  if not is_open { return }
+  is_open = @tickets[at].agent != 0 and not @tickets[at].is_closed
+  status = if @is_hidden(@tickets[at], by) { 404 } else if is_open { 200 } else { 409 }
+  expect by.close(at + 1).status() == status
+  if status != 200 { return }
 
+  edit ticket = @tickets[at]
   ticket.is_closed = true
   ticket.record(event("closed").put("by_account", by.id))
 }
 
 fn Inbox.reopen(edit self, at: Int, by: Account) {
   (team, had_it) = (@tickets[at].team, @tickets[at].agent)
-  is_hidden = by.id != had_it and @agents.any(agent => agent.id == by.id)
+  is_hidden = @is_hidden(@tickets[at], by)
   status = if is_hidden { 404 } else if @tickets[at].is_closed { 200 } else { 409 }
   expect scene.reopen(at + 1, by.client).status() == status
   if status != 200 { return }
@@ -201,9 +209,10 @@ data Transferred {
 Transferred is Json { writes_null = true }
 
 fn Inbox.status_of_transfer(self, ticket: Ticket, to: Destination, by: Account) -> Int {
-  if @agents.any(agent => agent.id == by.id) {
+  if @is_agent(by) {
     if to is :agent(_) { return 403 }
-    if ticket.agent != by.id { return 404 }
+    if @is_hidden(ticket, by) { return 404 }
+    if ticket.agent != by.id { return 409 }
   }
 
   is_refused = ticket.is_closed or match to {
@@ -298,6 +307,21 @@ fn Inbox.compare(edit self) {
   }
 }
 
+// The agent lists their tickets, and then reads this one and tries to change it if it isn't theirs.
+fn Inbox.pry(edit self, at: Int, by: Account) {
+  visible = List
+    .filled_by(@tickets.size, each => each + 1)
+    .filter(id => not @is_hidden(@tickets[id - 1], by))
+
+  expect scene.ticket_ids(by.client) == visible
+  expect by.client.get("/tickets/{at + 1}").status() == if visible.has(at + 1) { 200 } else { 404 }
+  if @tickets[at].agent == by.id { return }
+
+  @close(at, by)
+  @reopen(at, by)
+  @transfer(at, :team(1 + at % 2), by)
+}
+
 // `accounts` has the agents' own, by their ids.
 fn Inbox.take_a_step(
   edit self,
@@ -369,8 +393,18 @@ test "the server agrees with a plain model" {
     inbox.submit(true, 3)
     inbox.compare()
     for _ in 0..210 {
+      were_named = inbox.tickets.map(ticket => ticket.named)
       inbox.take_a_step(edit rng, leads, accounts, transfer_weight)
       inbox.compare()
+
+      // When a naming begins or ends, its agent looks at the ticket, and so does one at random.
+      for at, was in were_named {
+        named = inbox.tickets[at].named
+        if named == was { continue }
+        for id in [was, named, inbox.agents[rng.below(inbox.agents.size)].id] {
+          if id != 0 { inbox.pry(at, accounts[id]) }
+        }
+      }
     }
 
     for at, ticket in inbox.tickets { expect scene.events_of(at + 1) == ticket.history }
