@@ -1,8 +1,7 @@
 # Notes
 
 ## Open questions
-- **Should a reopened ticket wait for an agent who is full or offline?** It can't go straight back to them without breaking rule 2 or 3, so it waits for them, and a lead can transfer it. In a busy team that's the usual case, since the queue fills the room that a close leaves. It could be refused instead, or go to someone else.
-- **Should a reopened ticket follow its agent to another team?** It stays in the team that a rule or a transfer chose (rules 1 and 10), and goes to the others there, as it would have if it had been open when they left.
+There are none.
 
 ## Rules that must always hold
 1. A ticket goes to the team of the first rule that matches it, or to triage if none does.
@@ -11,7 +10,7 @@
 4. Every ticket is with exactly one agent, or waits in exactly one queue.
 5. No ticket stays waiting while an agent who may take it is online and has room, and no agent gets a ticket while an older one that they may take waits. Tickets that nobody can take yet hold up no others, however many there are.
 6. A lead can see why each ticket went where it did, and a ticket never moves without an event in its history.
-7. An agent sees, closes, reopens and transfers only their own tickets. Only leads choose an agent for a ticket, or change teams and rules.
+7. An agent sees only the tickets that are theirs or that wait for them by name. They close or transfer only those that they hold, and reopen only their own. Only leads choose an agent for a ticket, or change teams and rules.
 8. A burst of up to 300 tickets for one team is all taken in, and meanwhile other teams' tickets are answered within a second. The second needn't hold for the largest rules and tickets together.
 9. A token that has been ended or replaced never works again, and never issues another, even by a request that began earlier. No list shows a token or its hash.
 10. A ticket is never given to an agent who may not take it. If an agent is named for it, only they may. Otherwise anyone in its team may, except those who have handed it back.
@@ -31,13 +30,13 @@
 - An agent whose ticket is transferred has that room again and keeps their place in line.
 - Transferring an open ticket to its own team hands it back, whoever asks. Its agent may not take it again, even after leaving and rejoining, until it leaves that team or a lead names them for it. Naming one agent ends only that agent's hand-back, and doesn't count as a hand-back by whoever held the ticket.
 - A hand-back is refused unless the team has another agent who may take the ticket. They may be offline or full. It lasts even if nobody else is left to take the ticket, which then waits until someone new joins or a lead transfers it.
-- A ticket waits for its named agent while they're offline or full, and they don't see it until they get it. The naming ends when they get it, when it's transferred again, or when they're removed from the team. A removal adds `agent_removed` to its history, and leaves it in the queue for the others.
+- A ticket waits for its named agent while they're offline or full, even if others have room. Meanwhile they can read and list it, but it takes none of their capacity, a list by their `agent_id` leaves it out, and closing, reopening or transferring it gets them 409. The naming ends when they get it, when it's transferred again, or when they're removed from the team. A removal adds `agent_removed` to its history, and leaves it in the queue for the others.
 - The reason in `queued` counts only agents who may take the ticket, so it's `no_agents` if none may. In `skipped`, an agent who may not take it has `not_named` if someone is named, and otherwise `handed_back`, even if they're also offline or full.
 - A transfer that has several faults gets the first that applies of 400, 403, 404 and 409, except that an intake account always gets 403. A destination that's null counts as left out, and `"triage": false` is refused even beside another destination.
 - An event in a history has the time that it was recorded, so a ticket's first event can be a little later than its `received_at`.
 - A closed ticket can't be transferred, and closing it again gets 409.
 - Reopening a ticket names the agent who had it when it was closed, whoever closed it, and doesn't run the rules again. They get it at once, unless they're offline or full, or older tickets come first (rule 5). Then the reply says `waiting`, and its history has `queued` before `assigned`. Its `transfer_reason` and its hand-backs are as they were.
-- If that agent isn't in the ticket's team when it's reopened, nobody is named, and `reopened` has their id as `removed_agent_id`. One who has left and rejoined gets it back.
+- If that agent isn't in the ticket's team when it's reopened, nobody is named, and `reopened` has their id as `removed_agent_id`. It doesn't follow them to another team, but goes to the others in its own. One who has left and rejoined gets it back.
 - An agent who goes offline keeps their open tickets. One who is removed from a team keeps their token, and can still read and reopen their closed tickets.
 - Ending or replacing a lead's token doesn't end those that they issued. A request that they had already sent may still finish, unless it's to issue a token.
 - Teams, accounts and tickets are never deleted, and two teams can't have the same name.

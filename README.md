@@ -52,7 +52,7 @@ Every route but `GET /healthz` needs a bearer token. An account's role is `lead`
 | `POST /accounts/:id/token` | lead | Issues a token, which ends the account's last one. Account 1 gets 409, since its only token is `ADMIN_TOKEN` |
 | `DELETE /accounts/:id/token` | lead | Ends the account's token, if it has one, and leaves its team and tickets alone. Account 1 gets 409 |
 
-An agent's id is their account's, and they can reach only themselves and their own tickets. A list takes `limit`, up to 100, and `after`, which is the last page's `next`. Send an `Idempotency-Key` header with a ticket, a transfer or a reopening, so that a retry within a day doesn't do it twice. A team takes in a burst of 300 tickets without holding up the others. In a larger burst, its tickets may get 503 with `Retry-After`.
+An agent's id is their account's, and they can reach only themselves and their own tickets. They can also read and list a ticket that waits for them by name, but get 409 for changing it until they hold it. A list takes `limit`, up to 100, and `after`, which is the last page's `next`. Send an `Idempotency-Key` header with a ticket, a transfer or a reopening, so that a retry within a day doesn't do it twice. A team takes in a burst of 300 tickets without holding up the others. In a larger burst, its tickets may get 503 with `Retry-After`.
 
 A condition is about `channel`, `sender`, `subject`, `body` and `priority`. It can use `=`, `!=`, `<`, `<=`, `>`, `>=`, `in (…)`, `contains`, `starts_with` and `like`, joined by `and`, `or` and `not`. Text goes in quotes, and `true` matches every ticket. `contains`, `starts_with` and `like` ignore case in every script, by Unicode's simple case folding, so accents still count and "ß" isn't "ss". The other comparisons are exact.
 

@@ -134,11 +134,12 @@ Tickets is tables.Shared { name = "ticket" }
 
 pub fn tickets(_: Lead) -> sql.Rows<Tickets> { Tickets.rows().read_only() }
 
-// A lead sees every ticket, and an agent only their own.
+// A lead sees every ticket, and an agent their own and those that wait for them by name.
 pub fn visible_tickets(user: AgentOrLead) -> sql.Rows<Tickets> {
   everyones = Tickets.rows().read_only()
   if is_lead(user) { return everyones }
-  everyones.where("agent_id = {account_id(user.caller.id)}")
+  id = account_id(user.caller.id)
+  everyones.where_any(["agent_id = {id}", "waits_for = {id}"])
 }
 
 // Everyone's, with no caller. package.stet lets only dispatch.stet call this.

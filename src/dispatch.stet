@@ -235,10 +235,14 @@ pub data Transfer {
   named: Int?,
   reason: Text,
   by_account: Int,
+  is_by_lead: Bool,
 }
 
+// Fails with 409 if an agent asks for a ticket that only waits for them.
 pub fn transfer(edit tx: Tx, id: Int, order: Transfer) -> Location {
   was = row.required(tx.find<Standing>(access.tickets_to_move(), id))
+  if not order.is_by_lead and was.agent_id != some(order.by_account) { fail roster.not_open() }
+
   team_id = order.target?.id
   ticket = transfers.requeue(was, team_id, order.named)
   if was.status == :open and order.source is some(source) {

@@ -134,6 +134,7 @@ fn transfer(user: AgentOrLead, edit tx: Tx, id: Int, new: NewTransfer) -> Locati
     named: new.agent_id,
     reason: new.reason,
     by_account: access.account_id(user.caller.id),
+    is_by_lead: access.is_lead(user),
   })
 }
 
