@@ -188,6 +188,16 @@ def add_backlog(team, size):
         select 'mail', 'kim', '', '', 0, 'waiting', {team} from generate_series(1, {size})""")
 
 
+def add_closed(each):
+    """Gives every agent this many closed tickets. The triggers would only make that slow."""
+    run_sql(f"""
+        alter table ticket disable trigger user;
+        insert into ticket (channel, sender, subject, body, priority, status, team_id, agent_id)
+        select 'mail', 'kim', '', '', 0, 'closed', team_id, id
+        from generate_series(1, {each}) n, agent order by n;
+        alter table ticket enable trigger user""")
+
+
 def the_largest_team_fills_up_and_drains():
     team, agents = add_largest_team("huge", room=1)
     set_rules(["true"], team)
@@ -226,9 +236,11 @@ def the_largest_team_takes_changes_while_it_drains():
     assert call("GET", f"/tickets/{in_triage}")["agent_id"] == agents[-1]
 
 
-def burst_beside_another_team(busy, subjects, body="", conditions=(), meanwhile=lambda: None):
+def burst_beside_another_team(
+    busy, subjects, body="", conditions=(), meanwhile=lambda: None, quiet=None
+):
     """Returns the burst's replies. Each ticket's subject is also its key."""
-    quiet, _ = add_team(f"beside {busy}", [100] * 2)
+    quiet = quiet or add_team(f"beside {busy}", [100] * 2)[0]
     for_busy = [(each, busy) for each in [*conditions, "true"]]
     set_rules_by_team([('subject = "Quiet"', quiet), *for_busy])
     start = threading.Barrier(len(subjects) + 1)
