@@ -1,0 +1,88 @@
+#!/usr/bin/env python3
+"""Checks that a team's work reads no more tickets for all the others that the database holds.
+
+Postgres counts the rows, so this doesn't depend on the machine's speed. It plans each statement by
+its statistics, so those are tried both before and after they've caught up with the tickets.
+"""
+import os
+import subprocess
+
+from two_servers import (
+    add_backlog, add_closed, add_team, call, eventually, replace_token, run, run_sql, send,
+    set_rules_by_team, submit, transfer,
+)
+
+BACKLOG = 20_000
+teams = {}
+
+
+def ask(query):
+    return int(subprocess.check_output(["psql", "-Atc", query, os.environ["DATABASE_URL"]]))
+
+
+def rows_read():
+    """A connection's counts are only sure to be in once it has ended."""
+    eventually(lambda: ask("select count(*) from pg_stat_activity where usename = user") == 1)
+    return ask("""
+        select seq_tup_read
+          + (select sum(idx_tup_read) from pg_stat_user_indexes where relname = 'ticket')
+        from pg_stat_user_tables where relname = 'ticket'""")
+
+
+def set_up():
+    run_sql("alter table ticket set (autovacuum_enabled = false)")
+    for name in ["flooded", "other"]:
+        team, agents = add_team(name, [1] * 10)
+        teams[team] = agents
+
+    add_closed(5_000)
+    set_rules_by_team([(f'subject = "{team}"', team) for team in teams])
+    for _ in range(30):
+        submit(subject="1")
+
+
+def held_by(agent):
+    return call("GET", f"/tickets?agent_id={agent}&status=open")["items"]
+
+
+def do_each_kind_of_work():
+    for team, (ann, bo, *_) in teams.items():
+        token = replace_token(ann)
+        while submit(subject=str(team))["status"] == "open":
+            pass
+
+        id = held_by(ann)[0]["id"]
+        call("POST", f"/tickets/{id}/close")
+        eventually(lambda: held_by(ann))
+        call("POST", f"/tickets/{id}/reopen")
+        for query in ["", "status=waiting", f"status=waiting&team_id={team}", "status=open"]:
+            assert send("GET", f"/tickets?{query}", token=token)[0].status == 200
+
+        page = call("GET", f"/tickets?team_id={team}&status=waiting&limit=1")
+        call("GET", f"/tickets?team_id={team}&status=waiting&after={page.get('next', '')}")
+        call("GET", f"/teams/{team}")
+        assert transfer(id, triage=True).status == 200
+        call("POST", f"/tickets/{id}/send", {"team_id": team})
+        assert transfer(id, agent_id=bo).status == 200
+
+        call("PATCH", f"/agents/{ann}", {"is_online": True})
+        call("DELETE", f"/agents/{bo}")
+        call("POST", f"/teams/{team}/agents", {"account_id": bo, "capacity": 1})
+        eventually(lambda: held_by(bo))
+
+
+run([set_up])
+counts = {}
+for name, change in [
+    ("a short queue", lambda: run_sql("analyze ticket")),
+    ("a backlog that Postgres hasn't noticed", lambda: add_backlog(1, BACKLOG)),
+    ("one that it has", lambda: run_sql("vacuum analyze ticket")),
+    ("another behind it", lambda: add_backlog(2, BACKLOG) or run_sql("analyze ticket")),
+]:
+    change()
+    before = rows_read()
+    run([do_each_kind_of_work])
+    counts[name] = rows_read() - before
+
+print("rows read:", counts)
+assert all(0 < count < BACKLOG for count in counts.values())
