@@ -92,6 +92,7 @@ Below, an agent *may take* a ticket if they're named for it, or if nobody is nam
 **Only tested:**
 - Queues drain, oldest ticket first, even after a crash or a lost reply. The simulation tries a sample of the possible faults.
 - Tickets that nobody can take hold up no others. They're still read past, which adds about 0.1 s to each change for 200,000 of them.
+- A long queue slows neither its own team nor another, even beside two million closed tickets.
 - A transfer happens whole and once, even beside a crash, a close, a removal or another transfer.
 - A ticket is reopened whole and once, only by a lead or its own agent, and keeps its text, age, history and hand-backs. It's named for the agent who had it, if they're still in its team. From there it's handed out like any other, so the proofs about teams cover that.
 - A history has every move once, in order, with the right rule, version, reason and account. The database only checks that each later move has an event, and not what that says, or that a new ticket has one.
@@ -99,4 +100,4 @@ Below, an agent *may take* a ticket if they're named for it, or if nobody is nam
 - The tokens that work are just those that `GET /accounts` says exist, and one that's ended or replaced stays ended. It issues no other, even by a request that was already under way.
 - Who may see and change what, and that no reply to another agent or an intake account gives away what a ticket says. Whoever hands one in is told where it went. Ids count up, so the number of tickets isn't secret.
 
-The tests compare tickets, lines and histories with a plain model over random steps, and run the ordered queries on rows that are stored backwards. test/two_servers.py races two real copies, checks the histories that they leave, and tries bursts, crossing transfers, racing reopenings and the largest rules, ticket and team. Run it with `stet test --thorough --scripts`, since its largest burst is too much for an unoptimized build. slow/largest_burst.py, which is run by hand, sends a burst to the largest team.
+The tests compare tickets, lines and histories with a plain model over random steps, and run the ordered queries on rows that are stored backwards. test/two_servers.py races two real copies, checks the histories that they leave, and tries bursts, crossing transfers, racing reopenings and the largest rules, ticket and team. Run it with `stet test --thorough --scripts`, since its largest burst is too much for an unoptimized build. test/rows_read.py counts the rows that each kind of work reads beside a backlog. The scripts in slow/ are run by hand, and send bursts to the largest team and beside the largest backlog.

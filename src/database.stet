@@ -231,5 +231,16 @@ pub Migrations is db.Schema {
         end $$
         """,
     ),
+
+    // See dispatch.queue_of. Postgres uses no statistics for a partial index's expressions, so how
+    // it reads a queue doesn't depend on what the table held when it last looked.
+    db.step(
+      "index_ticket_by_queue",
+      """
+        create index concurrently if not exists ticket_by_queue
+        on ticket ((case when status = 'waiting' then team_id end), (id + 0))
+        where (case when status = 'waiting' then team_id end) is not null
+        """,
+    ),
   ]
 }

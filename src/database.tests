@@ -57,7 +57,7 @@ test "a queue is served from its oldest ticket, and a line from its front, howev
     (ann, bo) = (add_agent("ann", team, 0), add_agent("bo", team, 0))
     for _ in 0..3 { _ = submit() }
 
-    run_sql("drop index ticket_by_team, ticket_by_status")
+    run_sql("drop index ticket_by_team, ticket_by_status, ticket_by_queue")
     run_sql("create index backwards on ticket (team_id, status, id desc)")
     run_sql("cluster ticket using backwards")
     expect column("select id from ticket where team_id = 1 and status = 'waiting'")

@@ -79,21 +79,29 @@ fn add_ticket(edit tx: Tx, message: Message, team_id: Int?) -> Int {
 // long.
 const batch_size = 20
 
+// The tickets that wait in a team's queue. Sort them by `id + 0`. Only the index ticket_by_queue
+// fits those two expressions. Given plain columns, Postgres may look for the oldest by reading
+// every team's tickets in order of id.
+pub fn queue_of(tickets: sql.Rows<access.Tickets>, team_id: Int) -> sql.Rows<access.Tickets> {
+  tickets.where("case when status = 'waiting' then team_id end = {team_id}")
+}
+
 // The front of the queue, without the tickets that are only for agents who are offline or full. The
 // database doesn't count anyone's load until it meets a ticket that isn't for everyone.
 fn oldest_to_offer(edit tx: Tx, team: LockedTeam, most: Int) -> List<Waiting> {
+  queue = queue_of(access.tickets_to_move().read_only(), team.id)
   tx.all<Waiting>("""
     with available as (
       select id from {access.agents_to_serve()}
       where team_id = {team.id} and is_online and capacity > (
         select count(*) from {access.assignments_to_count()}
         where assignment.team_id = agent.team_id and assignment.agent_id = agent.id))
-    select id, waits_for, handed_back_by from {access.tickets_to_move()}
-    where team_id = {team.id} and status = 'waiting' and case
+    select id, waits_for, handed_back_by from {queue}
+    where case
       when waits_for is not null then waits_for in (select id from available)
       when cardinality(handed_back_by) > 0 then not handed_back_by @> array(select id from available)
       else true end
-    order by id limit {most}
+    order by id + 0 limit {most}
     """)
 }
 

@@ -67,10 +67,30 @@ data Search is http.Query { status: Status? = none, team_id: Int? = none, agent_
 // The oldest comes first, which is the order that a queue is served in.
 fn list_tickets(user: AgentOrLead, search: Search, paging: owned.Wanted<100>) -> Page<Summary> {
   var rows = access.visible_tickets(user)
+  if search.agent_id is some(agent_id) { rows = rows.where("agent_id = {agent_id}") }
+
+  // These find the same tickets as the filters below, but without reading other teams' queues.
+  if search.status == some(:waiting) {
+    if not access.is_lead(user) {
+      rows = rows.where("waits_for = {access.account_id(user.caller.id)}")
+    } else if search.team_id is some(team_id) {
+      return page_of_queue(dispatch.queue_of(rows, team_id), paging.page())
+    }
+  }
+
   if search.status is some(status) { rows = rows.where("status = {status}") }
   if search.team_id is some(team_id) { rows = rows.where("team_id = {team_id}") }
-  if search.agent_id is some(agent_id) { rows = rows.where("agent_id = {agent_id}") }
   db.page<Summary>(rows, "id", paging.page())
+}
+
+fn page_of_queue(queue: sql.Rows<access.Tickets>, wanted: db.PageRequest) -> Page<Summary> {
+  rows: sql.Rows<Summary> = """
+    select id + 0 as id, status, team_id, agent_id, waits_for, channel, sender, subject, priority,
+      received_at
+    from {queue}
+    """
+
+  db.page<Summary>(rows, "id", wanted)
 }
 
 data Ticket is Row { summary: Flat<Summary>, body: Text, transfer_reason: Text? }

@@ -70,6 +70,28 @@ test "a ticket keeps the priority that it was routed by, and is listed under its
   })
 }
 
+test "a team's queue is listed and paged like any other tickets" {
+  with_server(() => {
+    team = scene.only_team()
+    ann = scene.add_agent("ann", team, 1)
+    for priority in 0..5 { _ = scene.submit("Help {priority}", priority) }
+    _ = scene.transfer(3, :agent(ann.id))
+
+    next = lead().get("/tickets?limit=2").text_at("next")
+    for paging in ["", "limit=2", "limit=2&after={next}"] {
+      expect lead().get("/tickets?status=waiting&team_id={team}&{paging}").body
+        == lead().get("/tickets?status=waiting&{paging}").body
+    }
+
+    expect ticket_ids(lead(), "status=waiting&team_id={team}&after={next}") == [3, 4, 5]
+    expect ticket_ids(ann.client, "status=waiting&team_id={team}") == [3]
+    for client in [lead(), ann.client] {
+      expect ticket_ids(client, "status=waiting&team_id={team}&agent_id={ann.id}").is_empty()
+      expect ticket_ids(client, "status=waiting&team_id={team + 1}").is_empty()
+    }
+  })
+}
+
 test "a search ignores capitals outside ASCII, and the ticket is stored as it was sent" {
   with_server(() => {
     billing = add_team("billing")

@@ -32,10 +32,10 @@ def rows_read():
 def set_up():
     run_sql("alter table ticket set (autovacuum_enabled = false)")
     for name in ["flooded", "other"]:
-        team, agents = add_team(name, [1] * 10)
+        team, agents = add_team(name, [1] * 2)
         teams[team] = agents
 
-    add_closed(5_000)
+    add_closed(25_000)
     set_rules_by_team([(f'subject = "{team}"', team) for team in teams])
     for _ in range(30):
         submit(subject="1")
@@ -46,7 +46,7 @@ def held_by(agent):
 
 
 def do_each_kind_of_work():
-    for team, (ann, bo, *_) in teams.items():
+    for team, (ann, bo) in teams.items():
         token = replace_token(ann)
         while submit(subject=str(team))["status"] == "open":
             pass
