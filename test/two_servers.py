@@ -237,7 +237,7 @@ def the_largest_team_takes_changes_while_it_drains():
 
 
 def burst_beside_another_team(
-    busy, subjects, body="", conditions=(), meanwhile=lambda: None, quiet=None
+    busy, subjects, body="", conditions=(), meanwhile=lambda: None, quiet=None, quiet_body=""
 ):
     """Returns the burst's replies. Each ticket's subject is also its key."""
     quiet = quiet or add_team(f"beside {busy}", [100] * 2)[0]
@@ -256,7 +256,7 @@ def burst_beside_another_team(
         other_work = pool.submit(meanwhile)
         while not all(each.done() for each in [*burst, other_work]):
             began = time.monotonic()
-            assert submit(subject="Quiet")["team_id"] == quiet
+            assert submit(subject="Quiet", body=quiet_body)["team_id"] == quiet
             slowest = max(slowest, time.monotonic() - began)
             time.sleep(0.05)
 
@@ -266,9 +266,9 @@ def burst_beside_another_team(
     return [each.result() for each in burst]
 
 
-def check_honest_burst(busy, body="", conditions=()):
+def check_honest_burst(busy, body="", conditions=(), quiet_body=""):
     subjects = [f"{busy}-{n}" for n in range(300)]
-    replies = burst_beside_another_team(busy, subjects, body, conditions)
+    replies = burst_beside_another_team(busy, subjects, body, conditions, quiet_body=quiet_body)
     assert [reply.status for reply in replies] == [201] * 300
     assert sorted(each["subject"] for each in tickets(busy, "waiting")) == sorted(subjects)
 
@@ -280,6 +280,17 @@ def a_burst_is_taken_in_and_holds_up_no_other_team():
 def a_burst_that_is_slow_to_judge_holds_up_no_small_ticket():
     keywords = " or ".join(f'body contains "keyword {n}"' for n in range(33))
     check_honest_burst(add_team("verbose", [0])[0], "some text " * 10_000, [keywords] * 198)
+
+
+def english(size):
+    return ("I'd like a refund, since the invoice for my last order was wrong. " * size)[:size]
+
+
+def a_burst_under_long_rules_holds_up_no_ticket_of_its_size():
+    parts = [f'body contains "{["refund", "invoice"][n % 2]} {70 + n}"' for n in range(150 * 25)]
+    conditions = [" or ".join(parts[at:at + 25]) for at in range(0, len(parts), 25)]
+    body = english(50_000)
+    check_honest_burst(add_team("thorny", [0])[0], body, conditions, quiet_body=body)
 
 
 def a_larger_burst_is_taken_in_once_by_retrying():
@@ -504,6 +515,7 @@ if __name__ == "__main__":
         the_largest_team_takes_changes_while_it_drains,
         a_burst_is_taken_in_and_holds_up_no_other_team,
         a_burst_that_is_slow_to_judge_holds_up_no_small_ticket,
+        a_burst_under_long_rules_holds_up_no_ticket_of_its_size,
         a_larger_burst_is_taken_in_once_by_retrying,
         transfers_cross_during_a_burst,
         transfers_get_through_teams_that_are_never_idle,
