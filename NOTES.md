@@ -11,7 +11,10 @@ There are none.
 5. No ticket stays waiting while an agent who may take it is online and has room, and no agent gets a ticket while an older one that they may take waits. Tickets that nobody can take yet hold up no others, however many there are.
 6. A lead can see why each ticket went where it did, and a ticket never moves without an event in its history.
 7. An agent sees only the tickets that are theirs or that wait for them by name. They close or transfer only those that they hold, and reopen only their own. Only leads choose an agent for a ticket, or change teams and rules.
-8. A burst of up to 300 tickets for one team is all taken in, and meanwhile other teams' tickets are answered within a second. The second needn't hold for the largest rules and tickets together.
+8. A burst of up to 300 tickets for one team is all taken in, and meanwhile other teams' tickets are answered within a second. On four cores, that holds for tickets of any size and up to 200 rules, whichever of them a ticket matches, if the rules have in all:
+    - at most 100,000 bytes of different texts after `contains`, which turn up at most 400,000 times in one ticket
+    - at most 200 `like`s, with at most 2,000 bytes of patterns
+    - at most 5 comparisons with a field on their right, such as `body contains subject`
 9. A token that has been ended or replaced never works again, and never issues another, even by a request that began earlier. No list shows a token or its hash.
 10. A ticket is never given to an agent who may not take it. If an agent is named for it, only they may. Otherwise anyone in its team may, except those who have handed it back.
 11. A transfer happens whole or not at all, and puts nobody over capacity.

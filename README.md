@@ -52,7 +52,12 @@ Every route but `GET /healthz` needs a bearer token. An account's role is `lead`
 | `POST /accounts/:id/token` | lead | Issues a token, which ends the account's last one. Account 1 gets 409, since its only token is `ADMIN_TOKEN` |
 | `DELETE /accounts/:id/token` | lead | Ends the account's token, if it has one, and leaves its team and tickets alone. Account 1 gets 409 |
 
-An agent's id is their account's, and they can reach only themselves and their own tickets. They can also read and list a ticket that waits for them by name, but get 409 for changing it until they hold it. A list takes `limit`, up to 100, and `after`, which is the last page's `next`. Send an `Idempotency-Key` header with a ticket, a transfer or a reopening, so that a retry within a day doesn't do it twice. A team takes in a burst of 300 tickets without holding up the others. In a larger burst, its tickets may get 503 with `Retry-After`.
+An agent's id is their account's, and they can reach only themselves and their own tickets. They can also read and list a ticket that waits for them by name, but get 409 for changing it until they hold it. A list takes `limit`, up to 100, and `after`, which is the last page's `next`. Send an `Idempotency-Key` header with a ticket, a transfer or a reopening, so that a retry within a day doesn't do it twice. A team takes in a burst of 300 tickets without holding up the others. In a larger burst, its tickets may get 503 with `Retry-After`. On four cores, other teams' tickets are meanwhile answered within a second, whatever their size and whichever rule they match, if the rules have in all:
+- at most 100,000 bytes of different texts after `contains`, which turn up at most 400,000 times in one ticket
+- at most 200 `like`s, with at most 2,000 bytes of patterns
+- at most 5 comparisons with a field on their right, such as `body contains subject`
+
+Rules past those limits still work, but another team's ticket may wait until most of the burst has been tried against them.
 
 A condition is about `channel`, `sender`, `subject`, `body` and `priority`. It can use `=`, `!=`, `<`, `<=`, `>`, `>=`, `in (…)`, `contains`, `starts_with` and `like`, joined by `and`, `or` and `not`. Text goes in quotes, and `true` matches every ticket. `contains`, `starts_with` and `like` ignore case in every script, by Unicode's simple case folding, so accents still count and "ß" isn't "ss". The other comparisons are exact.
 
@@ -64,7 +69,7 @@ Saving gets 400 if any part of a condition compares `channel` by `=`, `!=` or `i
 Below, an agent *may take* a ticket if they're named for it, or if nobody is named and they haven't handed it back.
 
 **Proved about routing:**
-- A new ticket is added for the team of the first rule that matches it, or for triage if none does. "First" goes by the rules' positions, whatever order the database returns them in. Whether a condition matches a ticket is only tested.
+- A new ticket is added for the team of the first rule that matches it, or for triage if none does. "First" goes by the rules' positions, whatever order the database returns them in. That also holds when the server uses rules that it has already parsed. Whether a condition matches a ticket is only tested.
 
 **Proved of every change to a team,** including any that's added later:
 - It puts no agent over their capacity, gives no ticket to an offline agent, and gives no open ticket to a second agent.
@@ -96,8 +101,8 @@ Below, an agent *may take* a ticket if they're named for it, or if nobody is nam
 - A transfer happens whole and once, even beside a crash, a close, a removal or another transfer.
 - A ticket is reopened whole and once, only by a lead or its own agent, and keeps its text, age, history and hand-backs. It's named for the agent who had it, if they're still in its team. From there it's handed out like any other, so the proofs about teams cover that.
 - A history has every move once, in order, with the right rule, version, reason and account. The database only checks that each later move has an event, and not what that says, or that a new ticket has one.
-- A burst for one team is taken in once, and doesn't hold up another team. With many long rules it can, as REVIEWS.md shows.
+- A burst for one team is taken in once, and doesn't hold up another team. The rules have to be within the limits above.
 - The tokens that work are just those that `GET /accounts` says exist, and one that's ended or replaced stays ended. It issues no other, even by a request that was already under way.
 - Who may see and change what, and that no reply to another agent or an intake account gives away what a ticket says. Whoever hands one in is told where it went. Ids count up, so the number of tickets isn't secret.
 
-The tests compare tickets, lines and histories with a plain model over random steps, and run the ordered queries on rows that are stored backwards. test/two_servers.py races two real copies, checks the histories that they leave, and tries bursts, crossing transfers, racing reopenings and the largest rules, ticket and team. Run it with `stet test --thorough --scripts`, since its largest burst is too much for an unoptimized build. test/rows_read.py counts the rows that each kind of work reads beside a backlog. The scripts in slow/ are run by hand, and send bursts to the largest team and beside the largest backlog.
+The tests compare tickets, lines and histories with a plain model over random steps, and run the ordered queries on rows that are stored backwards. test/two_servers.py races two real copies, checks the histories that they leave, and tries bursts, crossing transfers, racing reopenings and the largest rules, ticket and team. Run it with `stet test --thorough --scripts`, since its largest burst is too much for an unoptimized build. test/rows_read.py counts the rows that each kind of work reads beside a backlog, and test/long_rules.py times the longest rules. The scripts in slow/ are run by hand, and send bursts to the largest team, beside the largest backlog and under the longest rules.

@@ -56,7 +56,7 @@ pub fn main() {
   // Up to four cores serve requests. They share what's created above, and the database's
   // connections. Each has its own copy of anything that's created inside this call
   // (`stet doc SERVICE.cores`).
-  with slots.Slots = slots.SlotTable.new() {
+  with slots.Slots = slots.SlotTable.new(), rules.LastRulebook = rules.Shelf.new() {
     cores.each(config.core_count(port), _ => {
       with Db = opened {
         http.serve(

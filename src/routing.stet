@@ -4,6 +4,7 @@ import filters { Filter }
 import json { Json }
 import sql { Row }
 import unicode
+import ./keywords { Found, Keywords }
 
 pub type Channel = mail | web
 pub Channel is Json
@@ -31,16 +32,6 @@ fn Message.fields_as_sent(self) -> filters.Record {
     ("body", :text(@body)),
     ("priority", :int(@priority)),
   ])
-}
-
-// Each text also has a copy with its case folded, so that it's folded once for all of the rules.
-pub fn Message.fields(self) -> filters.Record {
-  var fields = @fields_as_sent()
-  for name, value in @fields_as_sent() {
-    if value is :text(text) { fields[folded_name(name)] = :text(unicode.fold_simple(text)) }
-  }
-
-  fields
 }
 
 fn folded_name(field: Str) -> Text { "folded {field}" }
@@ -156,20 +147,61 @@ fn check_channel(operand: filters.Operand, value: filters.Value) {
   }
 }
 
-pub fn Condition.matches(self, fields: filters.Record) -> Bool {
-  @filter.matches(fields) else panic("a condition that was accepted fits every message")
+// The texts that the conditions look for with `contains`.
+pub fn keywords_of(conditions: [Condition]) -> Keywords {
+  Keywords.new(conditions.flat_map(condition => words_in(condition.filter)))
+}
+
+fn words_in(filter: Filter) -> List<Text> {
+  match filter {
+    :all_of(parts) | :any_of(parts) | :none_of(parts) => parts.flat_map(words_in)
+    :compare(:field(_), :contains, :value(:text(word))) => [word]
+    else => []
+  }
+}
+
+// A message that's ready for any number of conditions. Each text also has a copy with its case
+// folded, and `found` has the keywords in that, so it's read once for all of the rules.
+pub type Scanned { fields: filters.Record, found: Map<Text, Found> }
+
+// The keywords make matching quicker, and don't change its answers.
+pub fn Message.scan(self, keywords: Keywords) -> Scanned {
+  var fields = @fields_as_sent(), found = Map<Text, Found>()
+  for name, value in @fields_as_sent() {
+    :text(text) = value else continue
+    folded_text = unicode.fold_simple(text)
+    found[folded_name(name)] = keywords.find_in(folded_text)
+    fields[folded_name(name)] = :text(folded_text)
+  }
+
+  Scanned { fields, found }
+}
+
+pub fn Condition.matches(self, message: Scanned) -> Bool { message.passes(@filter) }
+
+fn Scanned.passes(self, filter: Filter) -> Bool {
+  match filter {
+    :all_of(parts) => parts.all(part => @passes(part))
+    :any_of(parts) => parts.any(part => @passes(part))
+    :none_of(parts) => not parts.any(part => @passes(part))
+    :compare(:field(name), :contains, :value(:text(word)))
+      if @found[name.text].has(word) is some(is_found) => is_found
+
+    // The library would read all of the field, to ignore a case that has already been folded.
+    :compare(:field(name), :starts_with, :value(:text(start)))
+      if @fields[name.text] is :text(text) => text.starts_with(start)
+    else => filter.matches(@fields) else panic("a condition that was accepted fits every message")
+  }
 }
 
 // Returns the position of the first condition that the message meets, or none for triage.
-pub fn first_match(conditions: [Condition], message: Message) -> Size? {
-  claim (result is none)
-    == every condition in conditions { not condition.matches(message.fields()) }
+pub fn first_match(conditions: [Condition], message: Scanned) -> Size? {
+  claim (result is none) == every condition in conditions { not condition.matches(message) }
   claim if result is some(at) {
     at < conditions.size
-      and conditions[at].matches(message.fields())
-      and every earlier in 0..at { not conditions[earlier].matches(message.fields()) }
+      and conditions[at].matches(message)
+      and every earlier in 0..at { not conditions[earlier].matches(message) }
   }
 
-  fields = message.fields()
-  conditions.find_where(condition => condition.matches(fields))
+  conditions.find_where(condition => condition.matches(message))
 }

@@ -1,9 +1,12 @@
+import random
+
 fn mail(subject: Subject, priority: Int = 0) -> Message {
   Message { channel: :mail, sender: "kim@example.com", subject, body: "Order 17", priority }
 }
 
 fn route(conditions: [Str], message: Message) -> Size? {
-  first_match(conditions.map(text => Condition.parse(text)), message)
+  parsed = conditions.map(text => Condition.parse(text))
+  first_match(parsed, message.scan(keywords_of(parsed)))
 }
 
 test "the first rule that matches wins" {
@@ -87,7 +90,9 @@ test "a condition that is accepted has an answer for any message" (message: Mess
       for right in operands {
         other = if operator == "in" { "(3, {right})" } else { "{right}" }
         condition = Condition.parse("{left} {operator} {other}") catch _ { continue }
-        expect condition.filter.matches(message.fields()) is not none
+        keywords = keywords_of([condition])
+        scanned = message.scan(keywords)
+        expect condition.filter.matches(scanned.fields) == some(condition.matches(scanned))
       }
     }
   }
@@ -142,4 +147,41 @@ test "a search takes a letter in any of its cases, and the other comparisons are
   }
 
   expect not holds("Straße", "contains", "ss") and not holds("STRASSE", "contains", "ß")
+}
+
+// There are so few letters that the texts often overlap, nest and repeat.
+fn any_text(edit rng: random.Rng, most: Int) -> Text {
+  var text = ""
+  for _ in 0..rng.below(most + 1) { text.add(rng.choice(["a", "A", "b", "é", "É"]) else "") }
+  text
+}
+
+fn any_condition(edit rng: random.Rng, depth: Int) -> Text {
+  if depth > 0 and rng.below(3) > 0 {
+    (left, right) = (any_condition(edit rng, depth - 1), any_condition(edit rng, depth - 1))
+    return "{if rng.below(3) == 0 { "not " } else { "" }}({left} {["and", "or"][rng.below(2)]} {right})"
+  }
+
+  field = ["channel", "sender", "subject", "body"][rng.below(4)]
+  operator = ["contains", "contains", "not contains", "starts_with", "=", "<"][rng.below(6)]
+  "{field} {operator} '{any_text(edit rng, 4)}'"
+}
+
+test "a condition gives the library's answer, whichever keywords were looked for" (seed: Int) {
+  var rng = random.new(seed), conditions = List<Condition>()
+  for _ in 0..20 { conditions.push(Condition.parse(any_condition(edit rng, 3))) }
+  message = Message {
+    channel: :mail,
+    sender: "b" + any_text(edit rng, 5),
+    subject: any_text(edit rng, 10),
+    body: any_text(edit rng, 40),
+  }
+
+  for known in [0, 5, 20] {
+    keywords = keywords_of(conditions[..known])
+    scanned = message.scan(keywords)
+    for condition in conditions {
+      expect some(condition.matches(scanned)) == condition.filter.matches(scanned.fields)
+    }
+  }
 }

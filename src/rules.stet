@@ -7,6 +7,7 @@ import server/http
 import server/row
 import server/verbs { Verbs }
 import ./access { Identity, Lead }
+import ./keywords { Keywords }
 import ./routing { Condition, Message }
 
 pub fn add_routes(edit router: http.Router<Identity>) {
@@ -55,7 +56,9 @@ pub fn judge(request: http.Request, message: Message) -> Verdict {
 
   claim if succeeds {
     any rules_of(_, read) returned saved {
-      read == result.version and result.rule == first_rule(saved, message)
+      read == result.version and any rulebook_of(_, _) returned book {
+        is_permutation(book.rules, saved) and result.rule == book.first_rule(message)
+      }
     }
   }
 
@@ -64,8 +67,9 @@ pub fn judge(request: http.Request, message: Message) -> Verdict {
     (latest, rules_of(edit tx, latest))
   })
 
-  rule = request.compute(() => first_rule(rules, message))
-  prove rule == first_rule(rules, message)
+  book = rulebook_of(request, rules)
+  rule = request.compute(() => book.first_rule(message))
+  prove rule == book.first_rule(message)
   Verdict { message, version, rule }
 }
 
@@ -73,22 +77,64 @@ fn PlacedRule.parsed(self) -> Condition {
   Condition.parse(@condition) catch _ { panic("a rule is checked before it's saved") }
 }
 
-// This is for claims. To a proof, its result is none if the rule's condition can't be tried.
-fn PlacedRule.matches(self, message: Message) -> Bool? { @parsed().matches(message.fields()) }
+// These are for claims. To a proof, their results are none if the rule's condition can't be tried.
+fn PlacedRule.known_condition(self) -> Condition? { @parsed() }
 
-// This goes by the rules' positions, whatever order they're passed in.
-fn first_rule(rules: [PlacedRule], message: Message) -> PlacedRule? {
-  claim if result is some(chosen) { rules.has(chosen) and chosen.matches(message) == some(true) }
-  claim every rule in rules {
-    if rule.matches(message) == some(true) {
+fn PlacedRule.matches(self, message: Message, keywords: Keywords) -> Bool? {
+  (try @known_condition()).matches(message.scan(keywords))
+}
+
+// Rules that are ready to be tried, in order of position.
+type Rulebook { rules: List<PlacedRule>, conditions: List<Condition>, keywords: Keywords }
+  claim every at in 0..@rules.size {
+    every earlier in 0..at { @rules[earlier].position <= @rules[at].position }
+  }
+  claim @conditions.size == @rules.size
+  claim every at in 0..@rules.size {
+    identical(@rules[at].known_condition(), some(@conditions[at]))
+  }
+
+fn Rulebook.new(rules: [PlacedRule]) -> Rulebook {
+  claim is_permutation(result.rules, rules)
+
+  in_order = rules.sorted_by(rule => rule.position)
+  conditions = in_order.map(rule => rule.parsed())
+  keywords = routing.keywords_of(conditions)
+  Rulebook { rules: in_order, conditions, keywords }
+}
+
+fn Rulebook.first_rule(self, message: Message) -> PlacedRule? {
+  claim if result is some(chosen) {
+    @rules.has(chosen) and chosen.matches(message, @keywords) == some(true)
+  }
+
+  claim every rule in @rules {
+    if rule.matches(message, @keywords) == some(true) {
       result is some(chosen) and chosen.position <= rule.position
     }
   }
 
-  in_order = rules.sorted_by(rule => rule.position)
-  conditions = in_order.map(rule => rule.parsed())
-  at = try routing.first_match(conditions, message)
-  in_order[at]
+  at = try routing.first_match(@conditions, message.scan(@keywords))
+  @rules[at]
+}
+
+// Making a Rulebook takes much longer than trying it, so the cores share the last that was made.
+pub type Shelf { book: Frozen<Rulebook>? }
+
+pub fn Shelf.new() -> Shelf { Shelf { book: none } }
+fn Shelf.get(self) -> Frozen<Rulebook>? { @book }
+fn Shelf.put(edit self, take book: Frozen<Rulebook>) { @book = book }
+
+pub locked port LastRulebook = Shelf { get, put }
+
+fn rulebook_of(request: http.Request, rules: [PlacedRule]) -> Frozen<Rulebook> {
+  claim if succeeds { is_permutation(result.rules, rules) }
+
+  if LastRulebook.get() is some(last) and last.rules == rules { return last }
+
+  book = request.compute(() => Frozen.of(Rulebook.new(rules)))
+  LastRulebook.put(book)
+  book
 }
 
 fn show_current(lead: Lead, edit tx: Tx) -> RuleList {

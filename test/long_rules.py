@@ -38,8 +38,8 @@ def kinds_of_rules():
         ("beginnings", lambda: f'body starts_with "{letters("0", "9", 4)}"', prose),
         ("empty texts", lambda: 'not body contains ""', prose),
         ("exact texts", lambda: f'body = "{letters("a", "z", 4)}" or priority = 1', prose),
-        ("Russian", lambda: f'body contains "{letters("А", "я", 6)}"', letters("А", "я", 50_000)),
-        ("Chinese", lambda: f'body contains "{letters("一", "龥", 3)}"', letters("一", "龥", 33_333)),
+        ("Russian", lambda: f'body contains "{letters("А", "я", 5)}ё"', letters("А", "я", 50_000)),
+        ("Chinese", lambda: f'body contains "{letters("一", "龥", 2)}。"', letters("一", "龥", 33_333)),
     ]:
         yield name, longest_rules(make_part), body[:1000], body
 

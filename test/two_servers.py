@@ -5,6 +5,7 @@ import datetime
 import http.client
 import json
 import os
+import random
 import re
 import secrets
 import subprocess
@@ -154,10 +155,23 @@ def the_largest_rules_judge_the_largest_ticket():
 
 
 def a_ticket_that_is_slow_to_judge_is_taken_in():
-    """A body that nearly matches everywhere takes these rules several seconds."""
+    """The body nearly matches everywhere, and each search for the subject has to read it again."""
     team, _ = add_team("patient", [100])
-    set_rules([" or ".join(['body contains"abababc"'] * 38)] * 199 + ["true"], team)
-    assert submit(body="ab" * 50_000)["team_id"] == team
+    for part in ['body contains"abababc"', "body contains subject"]:
+        set_rules([" or ".join([part] * 38)] * 199 + ["true"], team)
+        assert submit(subject="abababc", body="ab" * 50_000)["team_id"] == team
+
+
+def the_most_varied_keywords_are_all_found():
+    """They'd make the searcher's tables far too large, so most are looked for one at a time."""
+    team, _ = add_team("varied", [0])
+    rng = random.Random(1)
+    ranges = [(0x5D, 0x7F), (0x80, 0x800), (0x800, 0xD800), (0x10000, 0x110000)]
+    words = ["".join(chr(rng.randrange(*rng.choice(ranges))) for _ in range(984)) for _ in range(200)]
+    set_rules([f'body contains "{word}"' for word in words], team)
+    for at in [0, 199]:
+        path = f"/tickets/{submit(body=english(90_000) + words[at])['id']}"
+        assert call("GET", f"{path}/history")["events"][0]["rule"]["position"] == at + 1
 
 
 def run_sql(statement):
@@ -278,8 +292,8 @@ def a_burst_is_taken_in_and_holds_up_no_other_team():
 
 
 def a_burst_that_is_slow_to_judge_holds_up_no_small_ticket():
-    keywords = " or ".join(f'body contains "keyword {n}"' for n in range(33))
-    check_honest_burst(add_team("verbose", [0])[0], "some text " * 10_000, [keywords] * 198)
+    searches = " or ".join(["body contains sender"] * 33)
+    check_honest_burst(add_team("verbose", [0])[0], "some text " * 10_000, [searches] * 198)
 
 
 def english(size):
@@ -511,6 +525,7 @@ if __name__ == "__main__":
         a_history_never_goes_back_in_time,
         the_largest_rules_judge_the_largest_ticket,
         a_ticket_that_is_slow_to_judge_is_taken_in,
+        the_most_varied_keywords_are_all_found,
         the_largest_team_fills_up_and_drains,
         the_largest_team_takes_changes_while_it_drains,
         a_burst_is_taken_in_and_holds_up_no_other_team,
