@@ -113,3 +113,35 @@ test "an event's time is when it happened, and not when its transaction began" {
     expect times[1] - times[0] >= 100ms
   })
 }
+
+test "a history has 100 events to a page, and says when more follow" {
+  with_server(() => {
+    ann = add_agent("ann", scene.only_team(), 1)
+    _ = submit()
+    for round in 1..=40 {
+      expect ann.close(1).status() == 200 and scene.reopen(1, ann.client).status() == 200
+      if round > 1 { continue }
+
+      whole = lead().get("/tickets/1/history")
+      expect whole.int_at("events.size") == 5
+      expect whole.body == "\{\"events\":{whole.json_at("events")}}"
+    }
+
+    first = lead().get("/tickets/1/history")
+    expect first.int_at("events.size") == 100 and first.text_at("events.0.event") == "matched_rule"
+    rest = lead().get("/tickets/1/history?after={first.text_at("next")}")
+    expect rest.int_at("events.size") == 22 and not rest.contains("\"next\"")
+
+    few = lead().get("/tickets/1/history?limit=10")
+    expect few.int_at("events.size") == 10
+    for at in 0..10 {
+      expect few.json_at("events.{at}") == first.json_at("events.{at}")
+    }
+
+    for query in ["limit=0", "limit=101", "after=nonsense"] {
+      expect lead().get("/tickets/1/history?{query}").status() == 400
+    }
+
+    expect ann.client.get("/tickets/1/history?limit=10").status() == 403
+  })
+}
