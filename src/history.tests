@@ -1,4 +1,5 @@
 import keys
+import random
 import time
 import server/scenarios { becomes_true }
 import ./scene { add_agent, add_team, events_of, lead, set_rules, submit, with_server }
@@ -143,5 +144,42 @@ test "a history has 100 events to a page, and says when more follow" {
     }
 
     expect ann.client.get("/tickets/1/history?limit=10").status() == 403
+  })
+}
+
+test "the pages have each event once and in order, however they're sized and whatever is added" {
+  var rng = random.new(each(1, 2, 3))
+  with_server(() => {
+    _ = add_agent("ann", scene.only_team(), 2)
+    for _ in 0..2 { _ = submit() }
+
+    // Each transfer's reason is its number, and it's followed by a `queued`.
+    (other, spare) = (add_team("other"), add_team("spare"))
+    var expected: List<Text> = ["matched_rule", "assigned"], read = List<Text>(), after = ""
+    for round in 0..1000 {
+      for _ in 0..if round == 0 { 60 } else if round < 8 { rng.below(3) } else { 0 } {
+        team = if expected.size % 4 == 0 { other } else { spare }
+        for id in 1..=2 {
+          _ = scene.transfer(id, :team(team), reason: "{id} {expected.size}")
+        }
+
+        expected += ["1 {expected.size}", "queued"]
+      }
+
+      left = expected.size - read.size
+      limit = [1, 2, 1 + rng.below(30), left.clamp(1, 30)][rng.below(4)]
+      page = lead().get("/tickets/1/history?limit={limit}&after={after}")
+      expect page.int_at("events.size") == min(limit, left)
+      for at in 0..min(limit, left) {
+        name = page.text_at("events.{at}.event")
+        read.push(if name == "transferred" { page.text_at("events.{at}.reason") } else { name })
+      }
+
+      expect page.contains("\"next\"") == (limit < left)
+      if limit >= left { break }
+      after = page.text_at("next")
+    }
+
+    expect read == expected
   })
 }

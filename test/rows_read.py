@@ -1,5 +1,5 @@
 #!/usr/bin/env python3
-"""Checks that a team's work reads no more tickets for all the others that the database holds.
+"""Checks that no request reads more tickets or events for all the others that the database holds.
 
 Postgres counts the rows, so this doesn't depend on the machine's speed. It plans each statement by
 its statistics, so those are tried both before and after they've caught up with the tickets.
@@ -20,17 +20,19 @@ def ask(query):
     return int(subprocess.check_output(["psql", "-Atc", query, os.environ["DATABASE_URL"]]))
 
 
-def rows_read():
+def rows_read(table):
     """A connection's counts are only sure to be in once it has ended."""
     eventually(lambda: ask("select count(*) from pg_stat_activity where usename = user") == 1)
-    return ask("""
+    return ask(f"""
         select seq_tup_read
-          + (select sum(idx_tup_read) from pg_stat_user_indexes where relname = 'ticket')
-        from pg_stat_user_tables where relname = 'ticket'""")
+          + (select sum(idx_tup_read) from pg_stat_user_indexes where relname = '{table}')
+        from pg_stat_user_tables where relname = '{table}'""")
 
 
 def set_up():
-    run_sql("alter table ticket set (autovacuum_enabled = false)")
+    for table in ["ticket", "ticket_event"]:
+        run_sql(f"alter table {table} set (autovacuum_enabled = false)")
+
     for name in ["flooded", "other"]:
         team, agents = add_team(name, [1] * 2)
         teams[team] = agents
@@ -71,18 +73,41 @@ def do_each_kind_of_work():
         eventually(lambda: held_by(bo))
 
 
+def add_events(ticket, size):
+    run_sql(f"""
+        insert into ticket_event (ticket_id, event)
+        select {ticket}, '{{"event": "closed", "by_account": 1}}' from generate_series(1, {size})""")
+
+
+def read_histories():
+    """Ticket 1's events come before all of ticket 2's, and ticket 3's after them."""
+    for ticket in [1, 2, 3]:
+        after = ""
+        for _ in range(3):
+            after = call("GET", f"/tickets/{ticket}/history?after={after}").get("next", "")
+
+
+def count_rows_read(table, work, changes):
+    counts = {}
+    for name, change in changes:
+        change()
+        before = rows_read(table)
+        run([work])
+        counts[name] = rows_read(table) - before
+
+    print(f"rows of {table} read:", counts)
+    assert all(0 < count < BACKLOG for count in counts.values())
+
+
 run([set_up])
-counts = {}
-for name, change in [
+count_rows_read("ticket", do_each_kind_of_work, [
     ("a short queue", lambda: run_sql("analyze ticket")),
     ("a backlog that Postgres hasn't noticed", lambda: add_backlog(1, BACKLOG)),
     ("one that it has", lambda: run_sql("vacuum analyze ticket")),
     ("another behind it", lambda: add_backlog(2, BACKLOG) or run_sql("analyze ticket")),
-]:
-    change()
-    before = rows_read()
-    run([do_each_kind_of_work])
-    counts[name] = rows_read() - before
-
-print("rows read:", counts)
-assert all(0 < count < BACKLOG for count in counts.values())
+])
+count_rows_read("ticket_event", read_histories, [
+    ("short histories", lambda: add_events(1, 150) or run_sql("analyze ticket_event")),
+    ("a long one that Postgres hasn't noticed", lambda: add_events(2, BACKLOG)),
+    ("another, and it has", lambda: add_events(3, BACKLOG) or run_sql("analyze ticket_event")),
+])
