@@ -21,6 +21,7 @@ There are none.
 12. A reopened ticket keeps its id, its text, its age and all of its history.
 13. Two requests to reopen one ticket at the same moment reopen it once.
 14. However long a team's queue is, it slows no other team's tickets. Nor does it slow its own team's, except by those that nobody can take yet.
+15. A history's pages give every event once and in order, however long it is.
 
 ## Other rules that a user would notice
 - A team is a line: the first agent who can and may take a ticket gets it and goes to the back, and everyone else stays put. A skipped agent gets the next ticket once they can take one, but isn't owed the ones they missed.

@@ -38,7 +38,7 @@ Every route but `GET /healthz` needs a bearer token. An account's role is `lead`
 | `POST /tickets/:id/reopen` | agent, lead | Reopens a closed ticket, and says where it went. It goes back to the agent who had it, and waits for them if they're offline or full. If they've left its team, it goes to the others there |
 | `POST /tickets/:id/send` | lead | Sends a ticket from triage to `team_id` |
 | `POST /tickets/:id/transfer` | agent, lead | Takes a `reason` of 1 to 500 characters, and exactly one of `team_id`, `agent_id` and `"triage": true`. Says where the ticket went. A lead can transfer any ticket that isn't closed, and only a lead can name an agent. The ticket then waits for that agent alone, and shows them as `waits_for`. Transferring an open ticket to its own team hands it back, so that its agent doesn't get it again |
-| `GET /tickets/:id/history` | lead | Says why it went where it did: the rule and the rules' version, who transferred it and why, who reopened it, why it waited, who was skipped and why |
+| `GET /tickets/:id/history` | lead | Says why it went where it did: the rule and the rules' version, who transferred it and why, who reopened it, why it waited, who was skipped and why. Its `events` come oldest first, in pages like a list's |
 | `GET /rules`, `GET /rules/:version` | lead | Shows the rules, now or as they were |
 | `PUT /rules` | lead | Replaces the ordered `rules`, each with a `name`, a `condition` and a `team_id`. Gets 409 unless `version` is the current one. It accepts a reply of `GET /rules`, and ignores `saved_by` and `saved_at`. The list's order decides, and any `position`s that are given have to strictly rise along it, or it gets 400 |
 | `POST /teams` | lead | Adds a team by `name` |
@@ -52,7 +52,7 @@ Every route but `GET /healthz` needs a bearer token. An account's role is `lead`
 | `POST /accounts/:id/token` | lead | Issues a token, which ends the account's last one. Account 1 gets 409, since its only token is `ADMIN_TOKEN` |
 | `DELETE /accounts/:id/token` | lead | Ends the account's token, if it has one, and leaves its team and tickets alone. Account 1 gets 409 |
 
-An agent's id is their account's, and they can reach only themselves and their own tickets. They can also read and list a ticket that waits for them by name, but get 409 for changing it until they hold it. A list takes `limit`, up to 100, and `after`, which is the last page's `next`. Send an `Idempotency-Key` header with a ticket, a transfer or a reopening, so that a retry within a day doesn't do it twice. A team takes in a burst of 300 tickets without holding up the others. In a larger burst, its tickets may get 503 with `Retry-After`. On four cores, other teams' tickets are meanwhile answered within a second, whatever their size and whichever rule they match, if the rules have in all:
+An agent's id is their account's, and they can reach only themselves and their own tickets. They can also read and list a ticket that waits for them by name, but get 409 for changing it until they hold it. A list or a history takes `limit`, which is 1 to 100 and is 100 if it's left out, and `after`, which is the last page's `next`. There's a `next` only when more follow. Send an `Idempotency-Key` header with a ticket, a transfer or a reopening, so that a retry within a day doesn't do it twice. A team takes in a burst of 300 tickets without holding up the others. In a larger burst, its tickets may get 503 with `Retry-After`. On four cores, other teams' tickets are meanwhile answered within a second, whatever their size and whichever rule they match, if the rules have in all:
 - at most 100,000 bytes of different texts after `contains`, which turn up at most 400,000 times in one ticket
 - at most 200 `like`s, with at most 2,000 bytes of patterns
 - at most 5 comparisons with a field on their right, such as `body contains subject`
@@ -100,9 +100,9 @@ Below, an agent *may take* a ticket if they're named for it, or if nobody is nam
 - A long queue slows neither its own team nor another, even beside two million closed tickets.
 - A transfer happens whole and once, even beside a crash, a close, a removal or another transfer.
 - A ticket is reopened whole and once, only by a lead or its own agent, and keeps its text, age, history and hand-backs. It's named for the agent who had it, if they're still in its team. From there it's handed out like any other, so the proofs about teams cover that.
-- A history has every move once, in order, with the right rule, version, reason and account. The database only checks that each later move has an event, and not what that says, or that a new ticket has one.
+- A history has every move once, in order, with the right rule, version, reason and account. Its pages give each event once, even while more are added. The database only checks that each later move has an event, and not what that says, or that a new ticket has one.
 - A burst for one team is taken in once, and doesn't hold up another team. The rules have to be within the limits above.
 - The tokens that work are just those that `GET /accounts` says exist, and one that's ended or replaced stays ended. It issues no other, even by a request that was already under way.
 - Who may see and change what, and that no reply to another agent or an intake account gives away what a ticket says. Whoever hands one in is told where it went. Ids count up, so the number of tickets isn't secret.
 
-The tests compare tickets, lines and histories with a plain model over random steps, and run the ordered queries on rows that are stored backwards. test/two_servers.py races two real copies, checks the histories that they leave, and tries bursts, crossing transfers, racing reopenings and the largest rules, ticket and team. Run it with `stet test --thorough --scripts`, since its largest burst is too much for an unoptimized build. test/rows_read.py counts the rows that each kind of work reads beside a backlog, and test/long_rules.py times the longest rules. The scripts in slow/ are run by hand, and send bursts to the largest team, beside the largest backlog and under the longest rules.
+The tests compare tickets, lines and histories with a plain model over random steps, and run the ordered queries on rows that are stored backwards. test/two_servers.py races two real copies, checks the histories that they leave, and tries bursts, crossing transfers, racing reopenings and the largest rules, ticket and team. Run it with `stet test --thorough --scripts`, since its largest burst is too much for an unoptimized build. test/rows_read.py counts the rows that each kind of work reads beside a backlog or a long history, and test/long_rules.py times the longest rules. The scripts in slow/ are run by hand, and try the largest team, backlog, rules and history.

@@ -62,11 +62,20 @@ pub fn record_for_each(edit tx: Tx, ticket_ids: [Int], take event: Event) {
     """)
 }
 
-data Stored is Row { at: Moment, event: json.AsText<Event> }
-pub data Entry is Json { at: Moment, event: Flat<Event> }
+data Stored is Row { ticket_id: Int, id: Int, at: Moment, event: json.AsText<Event> }
+data Entry is Json { at: Moment, event: Flat<Event> }
 
-// A ticket's events are saved under a lock, so their ids are in the order that they happened.
-pub fn of_ticket(lead: Lead, edit tx: Tx, ticket_id: Int) -> List<Entry> {
-  tx.all<Stored>("select * from {access.events(lead)} where ticket_id = {ticket_id} order by id")
-    .map(stored => Entry { at: stored.at, event: Flat(stored.event.value) })
+// `next` is left out of the last page.
+pub type Page { events: List<Entry>, next: Text? }
+pub Page is Json
+
+// A ticket's events are saved under a lock, so their ids are in the order that they happened, and
+// none turns up behind a page that has been read.
+pub fn of_ticket(lead: Lead, edit tx: Tx, ticket_id: Int, wanted: db.PageRequest) -> Page {
+  // Given `=`, Postgres would leave ticket_id out of the order, and might then read every ticket's
+  // events by id.
+  rows = access.events(lead).where("ticket_id between {ticket_id} and {ticket_id}")
+  page = tx.page<Stored>(rows, "ticket_id, id", wanted)
+  events = page.items.map(stored => Entry { at: stored.at, event: Flat(stored.event.value) })
+  Page { events, next: page.next }
 }

@@ -135,10 +135,15 @@ pub fn transfer(
 
 // Returns the ticket's events as JSON, without their times.
 pub fn events_of(ticket_id: Int) -> List<Text> {
-  reply = lead().get("/tickets/{ticket_id}/history")
-  List.filled_by(reply.int_at("events.size"), at => {
-    reply.json_at("events.{at}").replace("\"at\":{reply.json_at("events.{at}.at")},", "")
-  })
+  var events = List<Text>(), after = ""
+  loop {
+    reply = lead().get("/tickets/{ticket_id}/history?after={after}")
+    events += List.filled_by(reply.int_at("events.size"), at => {
+      reply.json_at("events.{at}").replace("\"at\":{reply.json_at("events.{at}.at")},", "")
+    })
+
+    after = json.parse(reply.body).at("next").opt_text() else return events
+  }
 }
 
 // Everything that's stored about tickets, lines and histories.

@@ -100,11 +100,9 @@ fn show_ticket(user: AgentOrLead, id: Int) -> Ticket {
   error.found(db.find<Ticket>(access.visible_tickets(user), id))
 }
 
-data History is Json { events: List<history.Entry> }
-
-fn show_history(lead: Lead, edit tx: Tx, id: Int) -> History {
+fn show_history(lead: Lead, edit tx: Tx, id: Int, paging: owned.Wanted<100>) -> history.Page {
   _ = error.found(tx.find<Location>(access.tickets(lead), id))
-  History { events: history.of_ticket(lead, edit tx, id) }
+  history.of_ticket(lead, edit tx, id, paging.page())
 }
 
 fn close(user: AgentOrLead, edit tx: Tx, id: Int) -> Location {

@@ -88,8 +88,17 @@ def tickets(team, status):
     return found
 
 
+def history(path):
+    found, after = [], ""
+    while after is not None:
+        page = call("GET", f"{path}/history?after={after}")
+        found += page["events"]
+        after = page.get("next")
+    return found
+
+
 def check_history(ticket):
-    events = call("GET", f"/tickets/{ticket['id']}/history")["events"]
+    events = history(f"/tickets/{ticket['id']}")
     expected = {
         "waiting": "matched_rule queued",
         "open": "matched_rule (queued )?assigned",
@@ -435,7 +444,7 @@ def two_copies_reopen_a_ticket_once():
         last = call("GET", f"/teams/{team}")["line"][-1]
         assert (last["id"], last["open_tickets"]) == (ann, 1)
 
-    events = call("GET", f"{path}/history")["events"][2:]
+    events = history(path)[2:]
     assert [each["event"] for each in events] == ["closed", "reopened", "assigned"] * 50
     assert [each["by_account"] for each in events[1::3]] == winners
 
