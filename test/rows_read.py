@@ -22,7 +22,8 @@ def ask(query):
 
 def rows_read(table):
     """A connection's counts are only sure to be in once it has ended."""
-    eventually(lambda: ask("select count(*) from pg_stat_activity where usename = user") == 1)
+    ours = "usename = user and datname = current_database()"
+    eventually(lambda: ask(f"select count(*) from pg_stat_activity where {ours}") == 1)
     return ask(f"""
         select seq_tup_read
           + (select sum(idx_tup_read) from pg_stat_user_indexes where relname = '{table}')
