@@ -1,27 +1,16 @@
 # Notes
 
-## Open questions
-There are none.
-
 ## Rules that must always hold
 1. A ticket goes to the team of the first rule that matches it, or to triage if none does.
-2. No agent holds more open tickets than their capacity.
-3. An agent loses their turn only by receiving a ticket, and a ticket goes to the first agent in line who is online, has room and may take it.
+2. No agent holds more open tickets than their capacity, even through a transfer, which happens whole or not at all.
+3. A ticket goes only to the first agent in line who is online, has room and may take it, and an agent loses their turn only by receiving one. If an agent is named for a ticket, only they may take it. Otherwise anyone in its team may, except those who have handed it back.
 4. Every ticket is with exactly one agent, or waits in exactly one queue.
-5. No ticket stays waiting while an agent who may take it is online and has room, and no agent gets a ticket while an older one that they may take waits. Tickets that nobody can take yet hold up no others, however many there are.
-6. A lead can see why each ticket went where it did, and a ticket never moves without an event in its history.
+5. No ticket stays waiting while an agent who may take it is online and has room, and no agent gets a ticket while an older one that they may take waits. However long a queue is, it slows no other team. Tickets that nobody can take yet hold up no others, and they alone can slow their own team.
+6. A ticket never moves without an event in its history, so a lead can see why it went where it did. A history's pages give every event once and in order, however long it is.
 7. An agent sees only the tickets that are theirs or that wait for them by name. They close or transfer only those that they hold, and reopen only their own. Only leads choose an agent for a ticket, or change teams and rules.
-8. A burst of up to 300 tickets for one team is all taken in, and meanwhile other teams' tickets are answered within a second. On four cores, that holds for tickets of any size and up to 200 rules, whichever of them a ticket matches, if the rules have in all:
-    - at most 100,000 bytes of different texts after `contains`, which turn up at most 400,000 times in one ticket
-    - at most 200 `like`s, with at most 2,000 bytes of patterns
-    - at most 5 comparisons with a field on their right, such as `body contains subject`
+8. A burst of up to 300 tickets for one team is all taken in, and meanwhile other teams' tickets are answered within a second. On four cores, that holds for tickets of any size, whichever rule they match, if the rules are within the limits in README.md.
 9. A token that has been ended or replaced never works again, and never issues another, even by a request that began earlier. No list shows a token or its hash.
-10. A ticket is never given to an agent who may not take it. If an agent is named for it, only they may. Otherwise anyone in its team may, except those who have handed it back.
-11. A transfer happens whole or not at all, and puts nobody over capacity.
-12. A reopened ticket keeps its id, its text, its age and all of its history.
-13. Two requests to reopen one ticket at the same moment reopen it once.
-14. However long a team's queue is, it slows no other team's tickets. Nor does it slow its own team's, except by those that nobody can take yet.
-15. A history's pages give every event once and in order, however long it is.
+10. A reopened ticket keeps its id, its text, its age and all of its history, and is reopened once even if two requests ask at the same moment.
 
 ## Other rules that a user would notice
 - A team is a line: the first agent who can and may take a ticket gets it and goes to the back, and everyone else stays put. A skipped agent gets the next ticket once they can take one, but isn't owed the ones they missed.
