@@ -105,4 +105,4 @@ Below, an agent *may take* a ticket if they're named for it, or if nobody is nam
 - The tokens that work are just those that `GET /accounts` says exist, and one that's ended or replaced stays ended. It issues no other, even by a request that was already under way.
 - Who may see and change what, and that no reply to another agent or an intake account gives away what a ticket says. Whoever hands one in is told where it went. Ids count up, so the number of tickets isn't secret.
 
-The tests compare tickets, lines and histories with a plain model over random steps, and run the ordered queries on rows that are stored backwards. test/two_servers.py races two real copies, checks the histories that they leave, and tries bursts, crossing transfers, racing reopenings and the largest rules, ticket and team. Run it with `stet test --thorough --scripts`, since its largest burst is too much for an unoptimized build. test/rows_read.py counts the rows that each kind of work reads beside a backlog or a long history, and test/long_rules.py times the longest rules. The scripts in slow/ are run by hand, and try the largest team, backlog, rules and history.
+The tests compare tickets, lines and histories with a plain model over random steps, and run the ordered queries on rows that are stored backwards. The scripts in test/ run two real copies. They race them, check the histories that they leave, and try bursts and the largest rules, ticket and team. Run them with `stet test --thorough --scripts`, since the largest burst is too much for an unoptimized build. test/rows_read.py counts the rows that each kind of work reads beside a backlog or a long history, and test/long_rules.py times the longest rules. The scripts in slow/ are run by hand, and try the largest team, backlog, rules and history.

@@ -10,10 +10,10 @@ import sys
 import time
 
 sys.path.insert(0, str(pathlib.Path(__file__).parent.parent / "test"))
-from two_servers import (
-    add_backlog, add_closed, add_team, burst_beside_another_team, call, eventually, run, run_sql,
-    set_rules, submit,
-)
+from helpers.api import add_team, set_rules, submit
+from helpers.bulk import add_backlog, add_closed, run_sql
+from helpers.load import burst_beside_another_team
+from helpers.servers import call, eventually, run
 
 
 def time_burst(busy, quiet):

@@ -9,7 +9,9 @@ import pathlib
 import sys
 
 sys.path.insert(0, str(pathlib.Path(__file__).parent.parent / "test"))
-from two_servers import add_largest_team, check_honest_burst, run
+from helpers.bulk import add_largest_team
+from helpers.load import check_honest_burst
+from helpers.servers import run
 
 
 def the_largest_team_takes_in_a_burst():

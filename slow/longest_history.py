@@ -10,7 +10,8 @@ import sys
 import time
 
 sys.path.insert(0, str(pathlib.Path(__file__).parent.parent / "test"))
-from two_servers import add_team, call, run, set_rules, submit
+from helpers.api import add_team, set_rules, submit
+from helpers.servers import call, pages, run
 
 
 def a_very_long_history_is_read_in_pages():
@@ -20,13 +21,11 @@ def a_very_long_history_is_read_in_pages():
         call("POST", f"{path}/close")
         call("POST", f"{path}/reopen")
 
-    names, after, slowest = [], "", 0
-    while after is not None:
-        began = time.monotonic()
-        page = call("GET", f"{path}/history?after={after}")
+    names, slowest, began = [], 0, time.monotonic()
+    for page in pages(f"{path}/history"):
         slowest = max(slowest, time.monotonic() - began)
         names += [each["event"] for each in page["events"]]
-        after = page.get("next")
+        began = time.monotonic()
 
     print(f"a page took up to {slowest:.2f} s", flush=True)
     assert names == ["matched_rule", "assigned"] + ["closed", "reopened", "assigned"] * 8000

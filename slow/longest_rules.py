@@ -5,15 +5,14 @@
 
 The database has to be empty.
 """
-import concurrent.futures
 import pathlib
 import sys
-import threading
-import time
 
 sys.path.insert(0, str(pathlib.Path(__file__).parent.parent / "test"))
-from long_rules import kinds_of_rules, letters, longest_rules
-from two_servers import add_team, call, mail, run, set_rules_by_team, submit
+from helpers.api import add_team, mail, set_rules_by_team, submit
+from helpers.load import burst_beside
+from helpers.samples import kinds_of_rules, letters, longest_rules
+from helpers.servers import call, run
 
 
 def at_every_limit():
@@ -31,23 +30,15 @@ def the_last_team_is_served_during_a_burst():
             ('channel = "web"', quiet), ("true", busy),
         ])
 
-        slowest, form = 0, {**mail(subject, body), "channel": "web"}
-        start = threading.Barrier(301)
+        def send_form():
+            form = {**mail(subject, body), "channel": "web"}
+            assert call("POST", "/tickets", form)["team_id"] == quiet
 
-        def send_with_the_rest():
-            start.wait()
-            return submit(subject=subject, body=body)
+        def send_mail(_):
+            assert submit(subject=subject, body=body)["team_id"] == busy
 
-        with concurrent.futures.ThreadPoolExecutor(300) as pool:
-            burst = [pool.submit(send_with_the_rest) for _ in range(300)]
-            start.wait()
-            while not all(each.done() for each in burst):
-                began = time.monotonic()
-                assert call("POST", "/tickets", form)["team_id"] == quiet
-                slowest = max(slowest, time.monotonic() - began)
-
-        print(f"{name}: a ticket took up to {slowest:.2f} s", flush=True)
-        assert all(each.result()["team_id"] == busy for each in burst) and slowest < 1
+        print(name, end=": ")
+        burst_beside(send_form, send_mail, range(300), pause=0)
 
 
 run([the_last_team_is_served_during_a_burst])

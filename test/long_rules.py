@@ -1,47 +1,11 @@
 #!/usr/bin/env python3
-"""Checks that the longest rules of each kind add little to the largest ticket that meets none.
-
-A ticket's team isn't known until it's judged, so it may wait for a whole burst to be. For that to
-take under a second on four cores, each of the 300 can have about 13 ms.
-"""
+"""Tries the longest rules of each kind on the largest ticket."""
 import random
 import time
 
-from two_servers import add_team, english, run, set_rules, submit
-
-rng = random.Random(1)
-
-
-def letters(first, last, size):
-    return "".join(chr(rng.randint(ord(first), ord(last))) for _ in range(size))
-
-
-def longest_rules(make_part):
-    """Returns 198 conditions, each with as many parts as fit."""
-    def condition():
-        text = make_part()
-        while len(longer := f"{text} or {make_part()}") <= 1000:
-            text = longer
-        return text
-
-    return [condition() for _ in range(198)]
-
-
-def kinds_of_rules():
-    """Each has a name, conditions, and a subject and a body that meet none of them."""
-    prose, pairs = english(100_000), "ab" * 50_000
-    for name, make_part, body in [
-        ("phrases", lambda: f'body contains "the invoice {letters("0", "9", 4)}"', prose),
-        ("common words", lambda: f'not body contains "{rng.choice(prose[:60].split())}"', prose),
-        ("near misses", lambda: f'body contains "ababab{letters("c", "z", 3)}"', pairs),
-        ("subjects", lambda: f'subject contains "ababab{letters("c", "z", 3)}"', pairs),
-        ("beginnings", lambda: f'body starts_with "{letters("0", "9", 4)}"', prose),
-        ("empty texts", lambda: 'not body contains ""', prose),
-        ("exact texts", lambda: f'body = "{letters("a", "z", 4)}" or priority = 1', prose),
-        ("Russian", lambda: f'body contains "{letters("А", "я", 5)}ё"', letters("А", "я", 50_000)),
-        ("Chinese", lambda: f'body contains "{letters("一", "龥", 2)}。"', letters("一", "龥", 33_333)),
-    ]:
-        yield name, longest_rules(make_part), body[:1000], body
+from helpers.api import add_team, set_rules, submit
+from helpers.samples import english, kinds_of_rules
+from helpers.servers import call, run_on_every_core
 
 
 def least_time(team, conditions, subject, body):
@@ -57,6 +21,10 @@ def least_time(team, conditions, subject, body):
 
 
 def long_rules_add_little_to_a_ticket():
+    """A ticket's team isn't known until it's judged, so it may wait for a whole burst to be.
+
+    For that to take under a second on four cores, each of the 300 can have about 13 ms.
+    """
     team, _ = add_team("wordy", [0])
     added = {
         name: least_time(team, conditions, *ticket) - least_time(team, [], *ticket)
@@ -67,5 +35,44 @@ def long_rules_add_little_to_a_ticket():
     assert max(added.values()) < 4 / 300
 
 
-if __name__ == "__main__":
-    run([long_rules_add_little_to_a_ticket])
+def the_largest_rules_judge_the_largest_ticket():
+    team, _ = add_team("largest", [1])
+    tray = "\N{INBOX TRAY}"
+    for slow in [
+        " or ".join(['body contains "aaaabaaaa"'] * 34),
+        " or ".join(['subject like "%_____b%"'] * 37),
+        f'subject like "%{tray * 500}b%"',
+        f'subject = "{tray * 988}"',
+    ]:
+        set_rules([slow] * 199 + ["true"], team)
+        path = f"/tickets/{submit(subject=tray * 1000, body='a' * 100_000)['id']}"
+        assert len(call("GET", path)["body"]) == 100_000
+        assert call("GET", f"{path}/history")["events"][0]["rule"]["position"] == 200
+
+
+def a_ticket_that_is_slow_to_judge_is_taken_in():
+    """The body nearly matches everywhere, and each search for the subject has to read it again."""
+    team, _ = add_team("patient", [100])
+    for part in ['body contains"abababc"', "body contains subject"]:
+        set_rules([" or ".join([part] * 38)] * 199 + ["true"], team)
+        assert submit(subject="abababc", body="ab" * 50_000)["team_id"] == team
+
+
+def the_most_varied_keywords_are_all_found():
+    """They'd make the searcher's tables far too large, so most are looked for one at a time."""
+    team, _ = add_team("varied", [0])
+    rng = random.Random(1)
+    ranges = [(0x5D, 0x7F), (0x80, 0x800), (0x800, 0xD800), (0x10000, 0x110000)]
+    words = ["".join(chr(rng.randrange(*rng.choice(ranges))) for _ in range(984)) for _ in range(200)]
+    set_rules([f'body contains "{word}"' for word in words], team)
+    for at in [0, 199]:
+        path = f"/tickets/{submit(body=english(90_000) + words[at])['id']}"
+        assert call("GET", f"{path}/history")["events"][0]["rule"]["position"] == at + 1
+
+
+run_on_every_core([
+    long_rules_add_little_to_a_ticket,
+    the_largest_rules_judge_the_largest_ticket,
+    a_ticket_that_is_slow_to_judge_is_taken_in,
+    the_most_varied_keywords_are_all_found,
+])

@@ -7,10 +7,9 @@ its statistics, so those are tried both before and after they've caught up with 
 import os
 import subprocess
 
-from two_servers import (
-    add_backlog, add_closed, add_team, call, eventually, replace_token, run, run_sql, send,
-    set_rules_by_team, submit, transfer,
-)
+from helpers.api import add_team, replace_token, set_rules_by_team, submit, transfer
+from helpers.bulk import add_backlog, add_closed, run_sql
+from helpers.servers import call, eventually, run, send
 
 BACKLOG = 20_000
 teams = {}
