@@ -1,6 +1,6 @@
 import keys
 import tasks
-import server/scenarios { becomes_true, wait }
+import server/scenarios { wait }
 import ./scene { join, lead, line_of, set_capacity, with_server }
 
 with scenarios
@@ -34,7 +34,7 @@ test "an agent who is added offline gets no tickets until they come online" {
     expect ann.open_tickets().is_empty()
 
     ann.set_online(true)
-    expect becomes_true(2s, () => ann.open_tickets() == [1, 2])
+    expect ann.comes_to_hold([1, 2])
   })
 }
 

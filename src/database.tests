@@ -1,6 +1,6 @@
 import keys
 import sql
-import server/scenarios { becomes_true }
+import server/scenarios
 import server/test_db
 import ./history
 import ./main
@@ -64,7 +64,7 @@ test "a queue is served from its oldest ticket, and a line from its front, howev
       == ["3", "2", "1"]
 
     _ = scene.set_capacity(ann.id, 1)
-    expect becomes_true(2s, () => ann.open_tickets() == [1])
+    expect ann.comes_to_hold([1])
     expect scene.line_of(team) == [bo.id, ann.id]
   })
 }

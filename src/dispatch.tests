@@ -87,12 +87,12 @@ test "closing a ticket gives its agent the oldest one that waits" {
 
     expect ann.close(2).status() == 404
     expect bo.close(2).body == `{"id":2,"status":"closed","team_id":1,"agent_id":3}`
-    expect becomes_true(2s, () => bo.open_tickets() == [3])
+    expect bo.comes_to_hold([3])
     expect bo.close(2).text_at("code") == "not_open"
     expect lead().post("/tickets/4/close", "").text_at("code") == "not_open"
 
     expect lead().post("/tickets/1/close", "").status() == 200
-    expect becomes_true(2s, () => ann.open_tickets() == [4])
+    expect ann.comes_to_hold([4])
   })
 }
 
@@ -112,9 +112,9 @@ test "every way of making room drains the queue, however many batches that takes
     for _ in 0..50 { _ = submit() }
 
     ann = add_agent("ann", team, 1)
-    expect becomes_true(2s, () => ann.open_tickets() == [1])
+    expect ann.comes_to_hold([1])
     _ = scene.set_capacity(ann.id, 2)
-    expect becomes_true(2s, () => ann.open_tickets() == [1, 2])
+    expect ann.comes_to_hold([1, 2])
 
     ann.set_online(false)
     _ = scene.set_capacity(ann.id, 49)
@@ -144,7 +144,7 @@ test "whatever fails, a ticket is taken in once, and a close is followed by its 
 
     // Either call may have been cut off, so the clients send them again.
     expect closer.post("/tickets/1/close", "").status() == 200
-    expect becomes_true(2m, () => ann.open_tickets() == [2])
+    expect ann.comes_to_hold([2], 2m)
     expect gateway.post("/tickets", scene.mail("Help")).status() == 201
     expect ticket_ids(lead(), "status=waiting").size == 1 and ticket_ids(lead()).size == 3
 
@@ -186,7 +186,7 @@ test "when an agent leaves, their open tickets wait ahead of newer ones" {
     expect ticket_ids(lead(), "status=waiting") == [2, 3, 4] and ticket_ids(ann.client) == [1]
 
     bo = add_agent("bo", team, 2)
-    expect becomes_true(2s, () => bo.open_tickets() == [2, 3])
+    expect bo.comes_to_hold([2, 3])
     expect ann.close(2).status() == 404
   })
 }
@@ -235,13 +235,13 @@ test "tickets that nobody can take hold up no others, and keep no job running" {
     expect submit().int_at("agent_id") == bo.id
     expect submit().text_at("status") == "waiting"
     _ = bo.close(101)
-    expect becomes_true(1s, () => bo.open_tickets() == [102])
+    expect bo.comes_to_hold([102])
     _ = bo.close(102)
     wait(2s)
     expect test_db.rows("select id from st_jobs").is_empty()
 
     ann.set_online(true)
-    expect becomes_true(1s, () => ann.open_tickets() == [1, 2])
+    expect ann.comes_to_hold([1, 2])
     expect bo.open_tickets().is_empty()
   })
 }

@@ -32,9 +32,9 @@ test "every move of a ticket is in its history" {
     _ = submit()
     _ = scene.send_to(team, 1)
     (ann, bo) = (add_agent("ann", team, 1), add_agent("bo", team, 1))
-    expect becomes_true(2s, () => ann.open_tickets() == [1])
+    expect ann.comes_to_hold([1])
     _ = lead().delete("/agents/{ann.id}")
-    expect becomes_true(2s, () => bo.open_tickets() == [1])
+    expect bo.comes_to_hold([1])
     _ = bo.close(1)
 
     expect events_of(1) == [

@@ -1,40 +1,31 @@
-import json
 import keys
 import sql
 import tasks
-import server/scenarios { becomes_true, wait }
+import server/scenarios { wait }
 import server/test_db
 import ./database
 import ./main
 import ./scene {
-  Account, events_of, lead, line_of, reopen, submit, ticket_ids, transfer, with_server,
+  Account, billing, event_names, events_of, lead, line_of, reopen, submit, tech, ticket_ids,
+  transfer, with_server,
 }
 
 with scenarios
 with Keys, keys.KeyChecks = scene.server_keys()
 
-const billing = 1
-const tech = 2
-
-// Every ticket goes to billing, whose agents are Ann, Bo and Cy. Their ids are 2, 3 and 4.
-fn with_billing(capacity: Int, steps: fn(Account, Account, Account)) {
-  with_server(() => {
-    for name in ["billing", "tech"] { _ = scene.add_team(name) }
-    _ = scene.set_rules([("true", billing)])
+// Billing's agents are Ann, Bo and Cy, whose ids are 2, 3 and 4.
+fn with_three_agents(capacity: Int, steps: fn(Account, Account, Account)) {
+  scene.with_two_teams(() => {
     agents = ["ann", "bo", "cy"].map(name => scene.add_agent(name, billing, capacity))
     steps(agents[0], agents[1], agents[2])
   })
-}
-
-fn event_names(ticket_id: Int) -> Text {
-  events_of(ticket_id).map(event => json.parse(event).at("event").text()).join(" ")
 }
 
 const open_with_ann = `{"id":1,"status":"open","team_id":1,"agent_id":2}`
 const waiting_in_billing = `{"id":1,"status":"waiting","team_id":1,"agent_id":null}`
 
 test "an agent reopens their ticket, which is as it was and has all of its history" {
-  with_billing(3, (ann, bo, _) => {
+  with_three_agents(3, (ann, bo, _) => {
     _ = lead().post("/tickets", `{"channel":"web","sender":"kim","subject":"Hi","body":"It broke"}`)
     shown = ann.client.get("/tickets/1").body
     _ = ann.close(1)
@@ -57,7 +48,7 @@ test "an agent reopens their ticket, which is as it was and has all of its histo
 }
 
 test "a lead reopens a ticket for its agent, whatever the rules now say, and only that agent moves" {
-  with_billing(3, (ann, bo, cy) => {
+  with_three_agents(3, (ann, bo, cy) => {
     for _ in 0..2 { _ = submit() }
     expect line_of(billing) == [cy.id, ann.id, bo.id]
     _ = lead().post("/tickets/1/close", "")
@@ -70,7 +61,7 @@ test "a lead reopens a ticket for its agent, whatever the rules now say, and onl
 }
 
 test "a reopened ticket keeps its transfer reason and its hand-backs" {
-  with_billing(3, (ann, bo, cy) => {
+  with_three_agents(3, (ann, bo, cy) => {
     _ = submit()
     expect transfer(1, :team(billing), ann.client, "Ask B").int_at("agent_id") == bo.id
     _ = bo.close(1)
@@ -91,7 +82,7 @@ test "a reopened ticket keeps its transfer reason and its hand-backs" {
 }
 
 test "a reopening that is refused changes nothing" {
-  with_billing(3, (ann, bo, _) => {
+  with_three_agents(3, (ann, bo, _) => {
     form = scene.add_account("form", "intake")
     _ = submit()
     _ = ann.close(1)
@@ -138,10 +129,10 @@ test "a ticket that was closed before there were reopenings is reopened once und
 }
 
 test "a reopened ticket waits for its agent while they're full, ahead of newer tickets" {
-  with_billing(1, (ann, bo, _) => {
+  with_three_agents(1, (ann, bo, _) => {
     for _ in 0..5 { _ = submit() }
     _ = ann.close(1)
-    expect becomes_true(1s, () => ann.open_tickets() == [4])
+    expect ann.comes_to_hold([4])
     line = line_of(billing)
 
     expect reopen(1, ann.client).body == waiting_in_billing and line_of(billing) == line
@@ -150,22 +141,22 @@ test "a reopened ticket waits for its agent while they're full, ahead of newer t
     expect reopen(1).status() == 409 and reopen(1, ann.client).status() == 409
 
     _ = bo.close(2)
-    expect becomes_true(1s, () => bo.open_tickets() == [5])
+    expect bo.comes_to_hold([5])
     _ = submit()
     _ = ann.close(4)
-    expect becomes_true(1s, () => ann.open_tickets() == [1])
+    expect ann.comes_to_hold([1])
     expect event_names(1) == "matched_rule assigned closed reopened queued assigned"
   })
 }
 
 // Ann and Bo have room for one ticket each. She holds 3, he holds 2, and 1 waits for her.
 fn with_ticket_waiting_for_ann(steps: fn(Account, Account)) {
-  with_billing(1, (ann, bo, cy) => {
+  with_three_agents(1, (ann, bo, cy) => {
     _ = lead().delete("/agents/{cy.id}")
     _ = lead().post("/tickets", `{"channel":"web","sender":"kim","subject":"Hi","body":"It broke"}`)
     for _ in 0..2 { _ = submit() }
     _ = ann.close(1)
-    expect becomes_true(1s, () => ann.open_tickets() == [3])
+    expect ann.comes_to_hold([3])
     expect reopen(1, ann.client).body == waiting_in_billing
     steps(ann, bo)
   })
@@ -197,7 +188,7 @@ test "an agent reads and lists a ticket that waits for them, but can't change it
     wait(2s)
     expect ticket_ids(ann.client, "status=waiting") == [1]
     _ = ann.close(3)
-    expect becomes_true(1s, () => ann.open_tickets() == [1])
+    expect ann.comes_to_hold([1])
   })
 }
 
@@ -216,7 +207,7 @@ test "an agent sees a ticket only for as long as it waits for them" {
 }
 
 test "a reopened ticket waits for its agent while they're offline" {
-  with_billing(3, (ann, _, _) => {
+  with_three_agents(3, (ann, _, _) => {
     _ = submit()
     _ = ann.close(1)
     ann.set_online(false)
@@ -225,15 +216,15 @@ test "a reopened ticket waits for its agent while they're offline" {
     wait(2s)
     expect events_of(1)[4..] == [`{"event":"queued","because":"all_offline"}`]
     ann.set_online(true)
-    expect becomes_true(1s, () => ann.open_tickets() == [1])
+    expect ann.comes_to_hold([1])
   })
 }
 
 test "a reopened ticket doesn't overtake an older one that waits for the drain" {
-  with_billing(1, (ann, _, _) => {
+  with_three_agents(1, (ann, _, _) => {
     for _ in 0..4 { _ = submit() }
     _ = transfer(1, :triage)
-    expect becomes_true(1s, () => ann.open_tickets() == [4])
+    expect ann.comes_to_hold([4])
     _ = ann.close(4)
     ann.set_online(false)
     expect scene.send_to(billing, 1).body == waiting_in_billing
@@ -242,13 +233,13 @@ test "a reopened ticket doesn't overtake an older one that waits for the drain" 
     scene.run_sql("update agent set is_online = true")
     expect reopen(4, ann.client).text_at("status") == "waiting" and ann.open_tickets() == [1]
     _ = ann.close(1)
-    expect becomes_true(1s, () => ann.open_tickets() == [4])
+    expect ann.comes_to_hold([4])
   })
 }
 
 test "a reopened ticket goes to the rest of its team if its agent has left, even for another" {
   (has_joined_tech, is_by_lead) = (each(false, true), each(false, true))
-  with_billing(3, (ann, bo, _) => {
+  with_three_agents(3, (ann, bo, _) => {
     _ = submit()
     _ = ann.close(1)
     _ = lead().delete("/agents/{ann.id}")
@@ -265,7 +256,7 @@ test "a reopened ticket goes to the rest of its team if its agent has left, even
 }
 
 test "an agent who has left and rejoined gets their reopened ticket" {
-  with_billing(3, (ann, _, _) => {
+  with_three_agents(3, (ann, _, _) => {
     _ = submit()
     _ = ann.close(1)
     _ = lead().delete("/agents/{ann.id}")
@@ -275,7 +266,7 @@ test "an agent who has left and rejoined gets their reopened ticket" {
 }
 
 test "a hand-back lasts even when a reopened ticket has nobody else left, and a lead can end it" {
-  with_billing(3, (ann, bo, cy) => {
+  with_three_agents(3, (ann, bo, cy) => {
     _ = submit()
     _ = transfer(1, :team(billing), ann.client)
     _ = bo.close(1)
@@ -290,7 +281,7 @@ test "a hand-back lasts even when a reopened ticket has nobody else left, and a 
 
 test "two requests at once reopen a ticket once" {
   set_time_limit(3m)
-  with_billing(3, (ann, _, _) => {
+  with_three_agents(3, (ann, _, _) => {
     _ = submit()
     _ = ann.close(1)
 
@@ -304,7 +295,7 @@ test "two requests at once reopen a ticket once" {
 
 test "a reopening and a new ticket don't both get an agent's last room" {
   set_time_limit(3m)
-  with_billing(1, (ann, _, _) => {
+  with_three_agents(1, (ann, _, _) => {
     for _ in 0..3 { _ = submit() }
     _ = ann.close(1)
 
@@ -321,7 +312,7 @@ test "a reopening and a new ticket don't both get an agent's last room" {
 test "a ticket that is reopened as its agent is removed ends up with the next in line" {
   set_time_limit(3m)
   is_online = each(false, true)
-  with_billing(3, (ann, bo, _) => {
+  with_three_agents(3, (ann, bo, _) => {
     _ = submit()
     _ = ann.close(1)
     ann.set_online(is_online)
@@ -331,15 +322,15 @@ test "a ticket that is reopened as its agent is removed ends up with the next in
     }))
 
     expect replies.map(reply => reply.status()) == [200, 204]
-    expect becomes_true(2s, () => bo.open_tickets() == [1])
+    expect bo.comes_to_hold([1])
   })
 }
 
 test "whatever fails, a reopening happens whole and once" {
   set_time_limit(5m)
   (closed, reopened) = (
-    "closed 2 matched_rule assigned closed",
-    "open 2 2 matched_rule assigned closed reopened assigned",
+    "closed 1 2 matched_rule assigned closed",
+    "open 1 2 2 matched_rule assigned closed reopened assigned",
   )
 
   with_server(() => {
@@ -349,17 +340,7 @@ test "whatever fails, a reopening happens whole and once" {
     asker = ann.client.with_header("idempotency-key", "reopen")
     simulate(() => { _ = reopen(1, asker) })
 
-    expect [closed, reopened].has(first_ticket())
-    expect reopen(1, asker).body == open_with_ann and first_ticket() == reopened
+    expect [closed, reopened].has(scene.stored_ticket(1))
+    expect reopen(1, asker).body == open_with_ann and scene.stored_ticket(1) == reopened
   })
-}
-
-// Its status, its agent, the agent that it's counted against, and its events.
-fn first_ticket() -> Text {
-  test_db.rows("""
-    select concat_ws(' ', status, agent_id, (select agent_id from assignment where ticket_id = 1),
-      (select string_agg(event->>'event', ' ' order by id) from ticket_event where ticket_id = 1))
-    from ticket where id = 1
-    """)[0][0]
-    else ""
 }

@@ -4,7 +4,7 @@ import json
 import keys { FakeKeys }
 import sql
 import server/db { Schema }
-import server/scenarios { Reply, TestClient, as_user }
+import server/scenarios { Reply, TestClient, as_user, becomes_true }
 import server/test_db
 import ./database
 import ./main
@@ -103,7 +103,24 @@ pub fn only_team() -> Int {
   team_id
 }
 
+pub const billing = 1
+pub const tech = 2
+
+// A ticket whose subject is "Bug" goes to tech, "Spam" to triage, and any other to billing.
+pub fn with_two_teams(scene: fn()) {
+  with_server(() => {
+    for name in ["billing", "tech"] { _ = add_team(name) }
+    _ = set_rules([(`subject = "Bug"`, tech), (`subject != "Spam"`, billing)])
+    scene()
+  })
+}
+
 pub fn Account.open_tickets(self) -> List<Int> { ticket_ids(@client, "status=open") }
+
+// Waits for a drain to leave the agent with just these open tickets.
+pub fn Account.comes_to_hold(self, tickets: [Int], limit: Duration = 1s) -> Bool {
+  becomes_true(limit, () => @open_tickets() == tickets)
+}
 
 pub fn Account.close(self, ticket_id: Int) -> Reply {
   @client.post("/tickets/{ticket_id}/close", "")
@@ -144,6 +161,23 @@ pub fn events_of(ticket_id: Int) -> List<Text> {
 
     after = json.parse(reply.body).at("next").opt_text() else return events
   }
+}
+
+pub fn event_names(ticket_id: Int) -> Text {
+  events_of(ticket_id).map(event => json.parse(event).at("event").text()).join(" ")
+}
+
+// The ticket's status, its team, its agent, the agent that it's counted against, and its events.
+// It's one query, since a longer run of a simulation means that fewer faults are tried.
+pub fn stored_ticket(id: Int) -> Text {
+  test_db.rows("""
+    select concat_ws(' ', status, team_id, agent_id,
+      (select agent_id from assignment where ticket_id = ticket.id),
+      (select string_agg(event->>'event', ' ' order by id) from ticket_event
+        where ticket_id = ticket.id))
+    from ticket where id = {id}
+    """)[0][0]
+    else ""
 }
 
 // Everything that's stored about tickets, lines and histories.

@@ -1,28 +1,13 @@
 import json
 import keys
 import tasks
-import server/scenarios { becomes_true, wait }
-import server/test_db
-import ./scene { Account, add_agent, events_of, lead, line_of, submit, transfer, with_server }
+import server/scenarios { wait }
+import ./scene {
+  add_agent, billing, events_of, lead, line_of, submit, tech, transfer, with_two_teams,
+}
 
 with scenarios
 with Keys, keys.KeyChecks = scene.server_keys()
-
-const billing = 1
-const tech = 2
-
-// A ticket whose subject is "Bug" goes to tech, "Spam" to triage, and any other to billing.
-fn with_two_teams(steps: fn()) {
-  with_server(() => {
-    for name in ["billing", "tech"] { _ = scene.add_team(name) }
-    _ = scene.set_rules([(`subject = "Bug"`, tech), (`subject != "Spam"`, billing)])
-    steps()
-  })
-}
-
-fn Account.comes_to_hold(self, tickets: [Int]) -> Bool {
-  becomes_true(1s, () => @open_tickets() == tickets)
-}
 
 fn last_event(ticket_id: Int) -> Text { events_of(ticket_id).last() else "" }
 
@@ -278,16 +263,6 @@ test "a ticket never waits for an agent who was removed as they were named" {
   })
 }
 
-// Its team, its agent, the agent that it's counted against, and its events.
-fn first_ticket() -> Text {
-  test_db.rows("""
-    select concat_ws(' ', team_id, agent_id, (select agent_id from assignment where ticket_id = 1),
-      (select string_agg(event->>'event', ' ' order by id) from ticket_event where ticket_id = 1))
-    from ticket where id = 1
-    """)[0][0]
-    else ""
-}
-
 test "whatever fails, a transfer happens whole and once, and is followed by its drain" {
   set_time_limit(5m)
   with_two_teams(() => {
@@ -296,11 +271,11 @@ test "whatever fails, a transfer happens whole and once, and is followed by its 
     asker = ann.client.with_header("idempotency-key", "transfer")
     simulate(() => { _ = transfer(1, :team(tech), asker) })
 
-    expect first_ticket() is "1 2 2 matched_rule assigned"
-      | "2 3 3 matched_rule assigned transferred assigned"
+    expect scene.stored_ticket(1) is "open 1 2 2 matched_rule assigned"
+      | "open 2 3 3 matched_rule assigned transferred assigned"
 
     expect transfer(1, :team(tech), asker).status() == 200
-    expect first_ticket() == "2 3 3 matched_rule assigned transferred assigned"
-    expect becomes_true(2m, () => ann.open_tickets() == [2])
+    expect scene.stored_ticket(1) == "open 2 3 3 matched_rule assigned transferred assigned"
+    expect ann.comes_to_hold([2], 2m)
   })
 }
