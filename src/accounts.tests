@@ -1,7 +1,7 @@
 import keys
 import random
 import tasks
-import server/scenarios { Reply, TestClient, wait }
+import server/scenarios { Reply, TestClient, anonymous, wait }
 import server/test_db
 import ./scene { lead, ticket_ids, with_server, with_token }
 
@@ -10,6 +10,24 @@ with Keys, keys.KeyChecks = scene.server_keys()
 
 fn issue_token(id: Int, by: TestClient) -> TestClient {
   with_token("account {id}", by.post("/accounts/{id}/token", "").text_at("token"))
+}
+
+test "only leads hand out tokens, and a new token ends the last one" {
+  with_server(() => {
+    ann = scene.add_account("ann", "agent")
+    expect anonymous().post("/accounts/{ann.id}/token", "").status() == 401
+    expect ann.client.post("/accounts/{ann.id}/token", "").status() == 403
+    expect lead().post("/accounts/{ann.id}/token", "").status() == 201
+    expect ann.client.post("/accounts/{ann.id}/token", "").status() == 401
+  })
+}
+
+test "the admin's account isn't issued a token, since that couldn't end ADMIN_TOKEN" {
+  with_server(() => {
+    refused = scene.add_account("lee", "lead").client.post("/accounts/1/token", "")
+    expect refused.status() == 409 and refused.text_at("code") == "token_is_a_setting"
+    expect lead().get("/teams").status() == 200
+  })
 }
 
 test "a lead sees who issued each token, and can end it" {

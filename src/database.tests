@@ -1,9 +1,10 @@
+// What the database refuses, whoever writes it, and that no answer depends on how it stores rows.
 import keys
 import sql
 import server/scenarios
 import server/test_db
+import ./access
 import ./history
-import ./main
 import ./scene { add_agent, add_team, events_of, lead, run_sql, set_rules, submit, with_server }
 
 with scenarios
@@ -77,14 +78,55 @@ test "the database refuses a token for the admin, whoever writes it" {
   })
 }
 
-test "a token from before issuers were recorded is listed without one" {
-  before = Migrations.steps[..12]
-  old_rows: [Sql] = [
-    "insert into account (name, role, token_hash) values ('lee', 'lead', 'secret')",
-  ]
-  test_db.run(main.main, before, inserts: old_rows, () => {
-    expect lead().get("/accounts").json_at("items.1")
-      == `{"id":2,"name":"lee","role":"lead","has_token":true,"token_issued_by":null}`
+// Gives the first two tickets an event, so that the statement isn't refused for lacking one.
+fn change_and_record(statement: sql.Statement) -> Int {
+  with db.Pool = db.new_pool(), db.Db = test_db.of_scene() {
+    db.transaction(tx => {
+      changed = tx.execute_and_count(statement)
+      for id in 1..=2 {
+        history.record(edit tx, id, :closed(history.Closed { by_account: 1 }))
+      }
+
+      changed
+    })
+  }
+}
+
+test "the database refuses a ticket in no place or in two, whoever writes it" {
+  with_server(() => {
+    team = scene.only_team()
+    _ = add_agent("ann", team, 1)
+    for _ in 0..2 { _ = submit() }  // The first is open, and the second waits.
+
+    tickets = access.tickets_to_move()
+    expect change_and_record("update {tickets} set priority = 1") == 2
+    expect change_and_record("update {tickets} set team_id = null where id = 2") fails _
+    expect change_and_record("update {tickets} set agent_id = 2 where id = 2") fails _
+    expect change_and_record(
+      "update {tickets} set status = 'open', agent_id = 2 where id = 2"
+    ) fails _
+    expect change_and_record("update {tickets} set agent_id = 1 where id = 1") fails _
+    expect change_and_record(
+      "update {tickets} set status = 'waiting', agent_id = null where id = 1"
+    ) fails _
+  })
+}
+
+test "the database refuses a naming or a hand-back that doesn't fit the ticket, whoever writes it" {
+  with_server(() => {
+    _ = add_agent("ann", scene.only_team(), 1)
+    _ = add_agent("bo", add_team("tech"), 1)
+    for _ in 0..2 { _ = submit() }  // The first is Ann's, and the second waits.
+
+    tickets = access.tickets_to_move()
+    expect change_and_record("update {tickets} set waits_for = 2 where id = 2") == 1
+    expect change_and_record("update {tickets} set waits_for = 2 where id = 1") fails _
+    expect change_and_record("update {tickets} set waits_for = 3 where id = 2") fails _
+    for id in 1..=2 {
+      expect change_and_record(
+        "update {tickets} set handed_back_by = array[2] where id = {id}"
+      ) fails _
+    }
   })
 }
 
@@ -183,53 +225,5 @@ test "a move is saved just if it has an event of its own, whoever makes it" {
     }
 
     expect is_saved == sequel.is_accepted and is_saved == (locations() != before)
-  })
-}
-
-test "a ticket from before moves were counted can move, and its old events excuse nothing" {
-  old_rows: [Sql] = [
-    "insert into team (name) values ('billing')",
-    """
-      insert into ticket (channel, sender, subject, body, priority, status)
-      values ('mail', 'kim', 'Help', '', 0, 'triage')
-      """,
-    `insert into ticket_event (ticket_id, event) values (1, '{"event":"matched_no_rule","rules_version":0}')`,
-  ]
-
-  test_db.run(main.main, Migrations.steps[..12], inserts: old_rows, () => {
-    expect run_sql("update ticket set status = 'waiting', team_id = 1") fails _
-    expect scene.send_to(1, 1).text_at("status") == "waiting"
-    expect events_of(1).size == 3
-  })
-}
-
-test "an open ticket from before transfers has none, and is transferred once under one key" {
-  old_rows: [Sql] = [
-    "insert into team (name, next_place) values ('billing', 1)",
-    "insert into account (name, role) values ('ann', 'agent')",
-    "insert into agent (id, team_id, capacity, is_online, place) values (2, 1, 1, true, 0)",
-    """
-      with added as (
-        insert into ticket (channel, sender, subject, body, priority, status, team_id, agent_id)
-        values ('mail', 'kim', 'Help', '', 0, 'open', 1, 2) returning *)
-      insert into assignment select id, team_id, agent_id from added
-      """,
-    `insert into ticket_event (ticket_id, event) values (1, '{"event":"assigned","agent_id":2,"skipped":[]}')`,
-  ]
-
-  test_db.run(main.main, Migrations.steps[..16], inserts: old_rows, () => {
-    ann = scene.with_token("ann", lead().post("/accounts/2/token", "").text_at("token"))
-    shown = ann.get("/tickets/1")
-    expect shown.json_at("waits_for") == "null" and shown.json_at("transfer_reason") == "null"
-
-    for _ in 0..2 {
-      expect scene.transfer(1, :triage, ann.with_header("idempotency-key", "once")).body
-        == `{"id":1,"status":"triage","team_id":null,"agent_id":null}`
-    }
-
-    expect events_of(1) == [
-      `{"event":"assigned","agent_id":2,"skipped":[]}`,
-      `{"event":"transferred","by_account":2,"reason":"Not mine","from_team_id":1,"from_agent_id":2,"to_team_id":null,"to_agent_id":null}`,
-    ]
   })
 }

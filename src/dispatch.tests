@@ -45,40 +45,6 @@ test "tickets that arrive together take turns, and overfill nobody" {
   })
 }
 
-// Gives the first two tickets an event, so that the statement isn't refused for lacking one.
-fn change_and_record(statement: sql.Statement) -> Int {
-  with db.Pool = db.new_pool(), db.Db = test_db.of_scene() {
-    db.transaction(tx => {
-      changed = tx.execute_and_count(statement)
-      for id in 1..=2 {
-        history.record(edit tx, id, :closed(history.Closed { by_account: 1 }))
-      }
-
-      changed
-    })
-  }
-}
-
-test "the database refuses a ticket in no place or in two, whoever writes it" {
-  with_server(() => {
-    team = only_team()
-    _ = add_agent("ann", team, 1)
-    for _ in 0..2 { _ = submit() }  // The first is open, and the second waits.
-
-    tickets = access.tickets_to_move()
-    expect change_and_record("update {tickets} set priority = 1") == 2
-    expect change_and_record("update {tickets} set team_id = null where id = 2") fails _
-    expect change_and_record("update {tickets} set agent_id = 2 where id = 2") fails _
-    expect change_and_record(
-      "update {tickets} set status = 'open', agent_id = 2 where id = 2"
-    ) fails _
-    expect change_and_record("update {tickets} set agent_id = 1 where id = 1") fails _
-    expect change_and_record(
-      "update {tickets} set status = 'waiting', agent_id = null where id = 1"
-    ) fails _
-  })
-}
-
 test "closing a ticket gives its agent the oldest one that waits" {
   with_server(() => {
     team = only_team()
@@ -255,23 +221,5 @@ test "tickets for agents who fill up partway through a batch hold up no others" 
 
     expect submit().int_at("agent_id") == cy.id
     expect ann.open_tickets() == [1] and bo.open_tickets() == [31, 32]
-  })
-}
-
-test "the database refuses a naming or a hand-back that doesn't fit the ticket, whoever writes it" {
-  with_server(() => {
-    _ = add_agent("ann", only_team(), 1)
-    _ = add_agent("bo", scene.add_team("tech"), 1)
-    for _ in 0..2 { _ = submit() }  // The first is Ann's, and the second waits.
-
-    tickets = access.tickets_to_move()
-    expect change_and_record("update {tickets} set waits_for = 2 where id = 2") == 1
-    expect change_and_record("update {tickets} set waits_for = 2 where id = 1") fails _
-    expect change_and_record("update {tickets} set waits_for = 3 where id = 2") fails _
-    for id in 1..=2 {
-      expect change_and_record(
-        "update {tickets} set handed_back_by = array[2] where id = {id}"
-      ) fails _
-    }
   })
 }

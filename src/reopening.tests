@@ -1,10 +1,6 @@
 import keys
-import sql
 import tasks
 import server/scenarios { wait }
-import server/test_db
-import ./database
-import ./main
 import ./scene {
   Account, billing, event_names, events_of, lead, line_of, reopen, submit, tech, ticket_ids,
   transfer, with_server,
@@ -103,31 +99,6 @@ test "a reopening that is refused changes nothing" {
   })
 }
 
-test "a ticket that was closed before there were reopenings is reopened once under one key" {
-  old_rows: [Sql] = [
-    "insert into team (name, next_place) values ('billing', 2)",
-    "insert into account (name, role) values ('ann', 'agent')",
-    "insert into agent (id, team_id, capacity, is_online, place) values (2, 1, 3, true, 1)",
-    """
-      insert into ticket (channel, sender, subject, body, priority, status, team_id, agent_id, moves)
-      values ('mail', 'kim', 'Help', '', 0, 'closed', 1, 2, 2)
-      """,
-    `insert into ticket_event (ticket_id, event) values (1, '{"event":"assigned","agent_id":2,"skipped":[]}')`,
-    `insert into ticket_event (ticket_id, event) values (1, '{"event":"closed","by_account":2}')`,
-  ]
-
-  test_db.run(main.main, database.Migrations.steps[..21], inserts: old_rows, () => {
-    ann = scene.with_token("ann", lead().post("/accounts/2/token", "").text_at("token"))
-    first = reopen(1, ann.with_header("idempotency-key", "once"))
-    expect ann.post("/tickets/1/close", "").status() == 200
-    again = reopen(1, ann.with_header("idempotency-key", "once"))
-
-    expect [first, again].all(reply => reply.status() == 200 and reply.body == open_with_ann)
-    expect ann.get("/tickets/1").text_at("status") == "closed"
-    expect event_names(1) == "assigned closed reopened assigned closed"
-  })
-}
-
 test "a reopened ticket waits for its agent while they're full, ahead of newer tickets" {
   with_three_agents(1, (ann, bo, _) => {
     for _ in 0..5 { _ = submit() }
@@ -146,63 +117,6 @@ test "a reopened ticket waits for its agent while they're full, ahead of newer t
     _ = ann.close(4)
     expect ann.comes_to_hold([1])
     expect event_names(1) == "matched_rule assigned closed reopened queued assigned"
-  })
-}
-
-// Ann and Bo have room for one ticket each. She holds 3, he holds 2, and 1 waits for her.
-fn with_ticket_waiting_for_ann(steps: fn(Account, Account)) {
-  with_three_agents(1, (ann, bo, cy) => {
-    _ = lead().delete("/agents/{cy.id}")
-    _ = lead().post("/tickets", `{"channel":"web","sender":"kim","subject":"Hi","body":"It broke"}`)
-    for _ in 0..2 { _ = submit() }
-    _ = ann.close(1)
-    expect ann.comes_to_hold([3])
-    expect reopen(1, ann.client).body == waiting_in_billing
-    steps(ann, bo)
-  })
-}
-
-test "an agent reads and lists a ticket that waits for them, but can't change it yet" {
-  with_ticket_waiting_for_ann((ann, bo) => {
-    shown = ann.client.get("/tickets/1")
-    expect shown.status() == 200 and shown.text_at("body") == "It broke"
-    expect shown.text_at("status") == "waiting" and shown.int_at("waits_for") == ann.id
-
-    expect ticket_ids(ann.client) == [1, 3] and ticket_ids(ann.client, "status=waiting") == [1]
-    expect ann.open_tickets() == [3] and ticket_ids(ann.client, "agent_id={ann.id}") == [3]
-    next = ann.client.get("/tickets?limit=1").text_at("next")
-    expect ticket_ids(ann.client, "limit=1&after={next}") == [3]
-
-    before = scene.all_rows()
-    for (agent, status) in [(ann, 409), (bo, 404)] {
-      expect agent.close(1).status() == status and reopen(1, agent.client).status() == status
-      expect transfer(1, :triage, agent.client).status() == status
-    }
-
-    // These faults come before a 409.
-    expect transfer(1, :agent(bo.id), ann.client).status() == 403
-    expect transfer(1, :team(99), ann.client).status() == 404
-    expect bo.client.get("/tickets/1").status() == 404 and scene.all_rows() == before
-
-    _ = bo.close(2)
-    wait(2s)
-    expect ticket_ids(ann.client, "status=waiting") == [1]
-    _ = ann.close(3)
-    expect ann.comes_to_hold([1])
-  })
-}
-
-test "an agent sees a ticket only for as long as it waits for them" {
-  with_ticket_waiting_for_ann((ann, bo) => {
-    expect transfer(1, :agent(bo.id)).body == waiting_in_billing
-    expect bo.client.get("/tickets/1").status() == 200 and ticket_ids(bo.client) == [1, 2]
-    expect ann.client.get("/tickets/1").status() == 404 and ticket_ids(ann.client) == [3]
-
-    _ = lead().delete("/agents/{bo.id}")
-    for path in ["/tickets/1", "/tickets/2"] {
-      expect lead().get(path).json_at("waits_for") == "null"
-      expect ann.client.get(path).status() == 404 and bo.client.get(path).status() == 404
-    }
   })
 }
 

@@ -20,7 +20,7 @@ fn burst_at_locked_team(
   with db.Pool = db.new_pool(), db.Db = database {
     (_, replies) = tasks.all(
       () => db.transaction_no_retry(tx => {
-        _ = lock(edit tx, team_id)
+        _ = locked_team.lock(edit tx, team_id)
         wait(2s)
         meanwhile()
       }),
@@ -176,7 +176,7 @@ test "transfers cross between two teams that are never free" {
         () => tasks.map_index(4, at => {
           for _ in 0..50 {
             db.transaction_no_retry(tx => {
-              _ = wait_for_lock(edit tx, teams[at % 2])
+              _ = locked_team.wait_for_lock(edit tx, teams[at % 2])
               wait(200ms)
             })
           }

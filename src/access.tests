@@ -1,28 +1,11 @@
+// Who may call each route, and which tickets they see.
 import server/access_test { Customer }
-import server/scenarios { TestClient, anonymous }
+import server/scenarios { TestClient, anonymous, wait }
 import server/two_worlds
-import ./scene { add_account, lead, with_server }
+import ./scene { Account, add_account, billing, lead, reopen, ticket_ids, transfer, with_server }
 
 with scenarios
-with Keys, KeyChecks = scene.server_keys()
-
-test "only leads hand out tokens, and a new token ends the last one" {
-  with_server(() => {
-    ann = add_account("ann", "agent")
-    expect anonymous().post("/accounts/{ann.id}/token", "").status() == 401
-    expect ann.client.post("/accounts/{ann.id}/token", "").status() == 403
-    expect lead().post("/accounts/{ann.id}/token", "").status() == 201
-    expect ann.client.post("/accounts/{ann.id}/token", "").status() == 401
-  })
-}
-
-test "the admin's account isn't issued a token, since that couldn't end ADMIN_TOKEN" {
-  with_server(() => {
-    refused = add_account("lee", "lead").client.post("/accounts/1/token", "")
-    expect refused.status() == 409 and refused.text_at("code") == "token_is_a_setting"
-    expect lead().get("/teams").status() == 200
-  })
-}
+with Keys, keys.KeyChecks = scene.server_keys()
 
 test "each role is refused the routes above it" {
   with_server(() => {
@@ -123,5 +106,64 @@ test "no reply to another agent or to an intake account depends on what a ticket
     expect scene.submit().int_at("agent_id") == bo.id
     expect bo.close(1).status() == 404 and scene.reopen(1, bo.client).status() == 404
     worlds.also_get(["/tickets?agent_id={ann.id}", "/tickets?status=open&limit=1"])
+  })
+}
+
+const waiting_in_billing = `{"id":1,"status":"waiting","team_id":1,"agent_id":null}`
+
+// Ann and Bo have room for one ticket each. She holds 3, he holds 2, and 1 waits for her.
+fn with_ticket_waiting_for_ann(steps: fn(Account, Account)) {
+  scene.with_two_teams(() => {
+    (ann, bo) = (scene.add_agent("ann", billing, 1), scene.add_agent("bo", billing, 1))
+    _ = lead().post("/tickets", `{"channel":"web","sender":"kim","subject":"Hi","body":"It broke"}`)
+    for _ in 0..2 { _ = scene.submit() }
+    _ = ann.close(1)
+    expect ann.comes_to_hold([3])
+    expect reopen(1, ann.client).body == waiting_in_billing
+    steps(ann, bo)
+  })
+}
+
+test "an agent reads and lists a ticket that waits for them, but can't change it yet" {
+  with_ticket_waiting_for_ann((ann, bo) => {
+    shown = ann.client.get("/tickets/1")
+    expect shown.status() == 200 and shown.text_at("body") == "It broke"
+    expect shown.text_at("status") == "waiting" and shown.int_at("waits_for") == ann.id
+
+    expect ticket_ids(ann.client) == [1, 3] and ticket_ids(ann.client, "status=waiting") == [1]
+    expect ann.open_tickets() == [3] and ticket_ids(ann.client, "agent_id={ann.id}") == [3]
+    next = ann.client.get("/tickets?limit=1").text_at("next")
+    expect ticket_ids(ann.client, "limit=1&after={next}") == [3]
+
+    before = scene.all_rows()
+    for (agent, status) in [(ann, 409), (bo, 404)] {
+      expect agent.close(1).status() == status and reopen(1, agent.client).status() == status
+      expect transfer(1, :triage, agent.client).status() == status
+    }
+
+    // These faults come before a 409.
+    expect transfer(1, :agent(bo.id), ann.client).status() == 403
+    expect transfer(1, :team(99), ann.client).status() == 404
+    expect bo.client.get("/tickets/1").status() == 404 and scene.all_rows() == before
+
+    _ = bo.close(2)
+    wait(2s)
+    expect ticket_ids(ann.client, "status=waiting") == [1]
+    _ = ann.close(3)
+    expect ann.comes_to_hold([1])
+  })
+}
+
+test "an agent sees a ticket only for as long as it waits for them" {
+  with_ticket_waiting_for_ann((ann, bo) => {
+    expect transfer(1, :agent(bo.id)).body == waiting_in_billing
+    expect bo.client.get("/tickets/1").status() == 200 and ticket_ids(bo.client) == [1, 2]
+    expect ann.client.get("/tickets/1").status() == 404 and ticket_ids(ann.client) == [3]
+
+    _ = lead().delete("/agents/{bo.id}")
+    for path in ["/tickets/1", "/tickets/2"] {
+      expect lead().get(path).json_at("waits_for") == "null"
+      expect ann.client.get(path).status() == 404 and bo.client.get(path).status() == 404
+    }
   })
 }
