@@ -10,12 +10,22 @@ import ./scene { event_names, events_of, lead, reopen, run_sql }
 with scenarios
 with Keys, keys.KeyChecks = scene.server_keys()
 
+// Runs the server on a database that got these rows just before `newer` was added to its tables.
+// That's the name of a column or an index, since a migration's own name can't be read.
+fn with_database_before(newer: Str, rows: [Sql], scene: fn()) {
+  steps = Migrations.steps
+  count = steps.find_where(step => step.statement().with_placeholders().contains(newer))
+    else panic("no migration has {newer}")
+
+  test_db.run(main.main, steps[..count], inserts: rows, scene)
+}
+
 test "a token from before issuers were recorded is listed without one" {
-  before = Migrations.steps[..12]
   old_rows: [Sql] = [
     "insert into account (name, role, token_hash) values ('lee', 'lead', 'secret')",
   ]
-  test_db.run(main.main, before, inserts: old_rows, () => {
+
+  with_database_before("token_issued_by", old_rows, () => {
     expect lead().get("/accounts").json_at("items.1")
       == `{"id":2,"name":"lee","role":"lead","has_token":true,"token_issued_by":null}`
   })
@@ -31,7 +41,7 @@ test "a ticket from before moves were counted can move, and its old events excus
     `insert into ticket_event (ticket_id, event) values (1, '{"event":"matched_no_rule","rules_version":0}')`,
   ]
 
-  test_db.run(main.main, Migrations.steps[..12], inserts: old_rows, () => {
+  with_database_before("token_issued_by", old_rows, () => {
     expect run_sql("update ticket set status = 'waiting', team_id = 1") fails _
     expect scene.send_to(1, 1).text_at("status") == "waiting"
     expect events_of(1).size == 3
@@ -52,7 +62,7 @@ test "an open ticket from before transfers has none, and is transferred once und
     `insert into ticket_event (ticket_id, event) values (1, '{"event":"assigned","agent_id":2,"skipped":[]}')`,
   ]
 
-  test_db.run(main.main, Migrations.steps[..16], inserts: old_rows, () => {
+  with_database_before("waits_for", old_rows, () => {
     ann = scene.with_token("ann", lead().post("/accounts/2/token", "").text_at("token"))
     shown = ann.get("/tickets/1")
     expect shown.json_at("waits_for") == "null" and shown.json_at("transfer_reason") == "null"
@@ -82,7 +92,7 @@ test "a ticket that was closed before there were reopenings is reopened once und
     `insert into ticket_event (ticket_id, event) values (1, '{"event":"closed","by_account":2}')`,
   ]
 
-  test_db.run(main.main, Migrations.steps[..21], inserts: old_rows, () => {
+  with_database_before("ticket_by_queue", old_rows, () => {
     ann = scene.with_token("ann", lead().post("/accounts/2/token", "").text_at("token"))
     first = reopen(1, ann.with_header("idempotency-key", "once"))
     expect ann.post("/tickets/1/close", "").status() == 200
