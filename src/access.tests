@@ -167,3 +167,20 @@ test "an agent sees a ticket only for as long as it waits for them" {
     }
   })
 }
+
+test "a lead who is also an agent lists and transfers as a lead does" {
+  scene.with_two_teams(() => {
+    lee = add_account("lee", "lead")
+    _ = scene.join(billing, lee.id, 1)
+    for _ in 0..3 { _ = scene.submit() }
+    expect transfer(2, :agent(lee.id)).text_at("status") == "waiting"
+
+    expect ticket_ids(lee.client, "agent_id={lee.id}") == [1]
+    expect ticket_ids(lee.client, "status=waiting") == [2, 3]
+    expect ticket_ids(lee.client, "status=waiting&team_id={billing}") == [2, 3]
+
+    refused = lee.close(2)
+    expect refused.status() == 409 and refused.text_at("code") == "not_open"
+    expect transfer(2, :triage, lee.client).status() == 200
+  })
+}

@@ -230,3 +230,21 @@ test "of two requests that end each other's token, one gets a token that works a
     }
   })
 }
+
+fn submit_under_one_key(by: TestClient) -> Reply {
+  by.with_header("idempotency-key", "k").post("/tickets", scene.mail("Help"))
+}
+
+test "an idempotency key is its account's, and outlasts a change of token" {
+  with_server(() => {
+    (form, other) = (scene.add_account("form", "intake"), scene.add_account("other", "intake"))
+    first = submit_under_one_key(form.client)
+    expect first.status() == 201
+
+    renewed = issue_token(form.id, lead())
+    expect submit_under_one_key(form.client).status() == 401
+    again = submit_under_one_key(renewed)
+    expect again.status() == 201 and again.body == first.body and ticket_ids(lead()) == [1]
+    expect submit_under_one_key(other.client).int_at("id") == 2
+  })
+}

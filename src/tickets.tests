@@ -1,5 +1,5 @@
 import keys
-import server/scenarios
+import server/scenarios { Reply }
 import ./scene { add_account, add_team, lead, mail, set_rules, ticket_ids, with_server }
 
 with scenarios
@@ -54,6 +54,33 @@ test "a malformed ticket is refused" {
     }
 
     expect ticket_ids(lead()).is_empty()
+  })
+}
+
+fn submit_with(sender: Str, body: Str, priority: Str) -> Reply {
+  lead().post(
+    "/tickets",
+    """
+      \{"channel":"mail","sender":"{sender}","subject":"Help","body":"{body}","priority":{priority}}
+      """,
+  )
+}
+
+test "a sender and a body are limited in bytes, and a priority to 64 bits" {
+  (sender, body, priority) = ("é".repeat(160), "é".repeat(50_000), "9223372036854775807")
+  with_server(() => {
+    expect submit_with(sender, body, priority).status() == 201
+    shown = lead().get("/tickets/1")
+    expect shown.text_at("sender") == sender and shown.text_at("body") == body
+    expect shown.json_at("priority") == priority
+
+    for (field, refused) in [
+      ("sender", submit_with(sender + "a", body, priority)),
+      ("body", submit_with(sender, body + "a", priority)),
+      ("priority", submit_with(sender, body, "9223372036854775808")),
+    ] {
+      expect refused.status() == 400 and refused.text_at("field") == field
+    }
   })
 }
 

@@ -207,6 +207,23 @@ test "a transfer that is refused changes nothing" {
   })
 }
 
+test "a transfer with several faults gets the first of 400, 403, 404 and 409" {
+  with_two_teams(() => {
+    (ann, bo) = (add_agent("ann", billing, 1), add_agent("bo", billing, 1))
+    for _ in 0..2 { _ = submit() }
+    _ = ann.close(1)
+
+    to_both = `{"reason":"Why","agent_id":2,"triage":true}`
+    expect ann.client.post("/tickets/2/transfer", to_both).status() == 400
+    expect transfer(2, :agent(ann.id), ann.client).status() == 403
+    expect transfer(1, :team(99), ann.client).status() == 404
+    expect transfer(1, :team(tech), ann.client).status() == 409
+
+    with_nulls = `{"reason":"Why","team_id":null,"agent_id":null,"triage":true}`
+    expect bo.client.post("/tickets/2/transfer", with_nulls).text_at("status") == "triage"
+  })
+}
+
 test "a close that races a transfer comes first, or finds the ticket where it went" {
   set_time_limit(3m)
   is_by_lead = each(false, true)
