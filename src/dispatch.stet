@@ -1,26 +1,21 @@
-// Moves tickets between queues and agents. No other module changes a ticket.
+// Moves tickets between queues and agents. No other module changes a ticket. This file has the
+// moves that a request can ask for, and its parts have the work that those share.
+part dispatch/locks, dispatch/queues, dispatch/drains
+
 import error
-import json { Json }
-import sql { Row }
+import sql
 import server/db { Tx }
 import server/jobs
 import server/jobs_sql
 import server/row
 import ./access
 import ./history
+import ./locations { Location, Status }
 import ./locked_team { LockedTeam, Moves }
 import ./roster { Handout, Roster, Waiting }
 import ./routing { Message }
 import ./rules
 import ./transfers { Standing }
-
-pub type Status = triage | waiting | open | closed
-pub Status is Json
-pub Status is Row
-
-// Where a ticket is. It has a team unless it's in triage, and an agent if it's open or closed.
-pub data Location is Row { id: Int, status: Status, team_id: Int?, agent_id: Int? }
-pub Location is Json { writes_null = true }
 
 pub fn receive(edit tx: Tx, verdict: rules.Verdict) -> Location {
   // The ticket is added once, for the team of the rule that was picked, or for triage if none was.
@@ -45,20 +40,7 @@ pub fn receive(edit tx: Tx, verdict: rules.Verdict) -> Location {
     rule,
   }))
 
-  offer_newcomer(edit tx, team, id)
-}
-
-// A ticket joins the team's queue even if someone has room, so that it can't overtake an older one.
-// This then serves the queue, and says why if that didn't reach the ticket.
-fn offer_newcomer(edit tx: Tx, team: LockedTeam, id: Int) -> Location {
-  saved = serve_queue(edit tx, team)
-  location = locate(edit tx, id)
-  if location.status == :waiting {
-    ticket = row.required(tx.find<Waiting>(access.tickets_to_move(), id))
-    history.record(edit tx, id, :queued(history.Queued { because: saved.holdup(ticket) }))
-  }
-
-  location
+  offer_to_team(edit tx, team, id)
 }
 
 fn locate(edit tx: Tx, id: Int) -> Location {
@@ -73,122 +55,6 @@ fn add_ticket(edit tx: Tx, message: Message, team_id: Int?) -> Int {
       {message.priority}, {status}, {team_id})
     returning id
     """))
-}
-
-// The most tickets that one transaction hands out, so that it doesn't hold the team's lock for
-// long.
-const batch_size = 20
-
-// The tickets that wait in a team's queue. Sort them by `id + 0`. Only the index ticket_by_queue
-// fits those two expressions. Given plain columns, Postgres may look for the oldest by reading
-// every team's tickets in order of id.
-pub fn queue_of(tickets: sql.Rows<access.Tickets>, team_id: Int) -> sql.Rows<access.Tickets> {
-  tickets.where("case when status = 'waiting' then team_id end = {team_id}")
-}
-
-// The front of the queue, without the tickets that are only for agents who are offline or full. The
-// database doesn't count anyone's load until it meets a ticket that isn't for everyone.
-fn oldest_to_offer(edit tx: Tx, team: LockedTeam, most: Int) -> List<Waiting> {
-  queue = queue_of(access.tickets_to_move().read_only(), team.id)
-  tx.all<Waiting>("""
-    with available as (
-      select id from {access.agents_to_serve()}
-      where team_id = {team.id} and is_online and capacity > (
-        select count(*) from {access.assignments_to_count()}
-        where assignment.team_id = agent.team_id and assignment.agent_id = agent.id))
-    select id, waits_for, handed_back_by from {queue}
-    where case
-      when waits_for is not null then waits_for in (select id from available)
-      when cardinality(handed_back_by) > 0 then not handed_back_by @> array(select id from available)
-      else true end
-    order by id + 0 limit {most}
-    """)
-}
-
-fn can_hand_out(edit tx: Tx, team: LockedTeam, saved: Roster) -> Bool {
-  saved.has_room() and not oldest_to_offer(edit tx, team, 1).is_empty()
-}
-
-// If an agent fills up, the rest of the tickets that were read may be for them alone. So this reads
-// again until the batch is full, for as long as that hands out any.
-fn serve_queue(edit tx: Tx, team: LockedTeam) -> Roster {
-  var left = batch_size
-  loop {
-    waiting = oldest_to_offer(edit tx, team, left)
-    (moves, saved) = team.update(edit tx, roster => Moves { handouts: roster.assign_all(waiting) })
-    for given in moves.handouts { save_handout(edit tx, given) }
-
-    has_read_all = waiting.size < left
-    if has_read_all or not can_hand_out(edit tx, team, saved) { return saved }
-
-    left -= moves.handouts.size
-    if left == 0 or moves.handouts.is_empty() {
-      drain_later(edit tx, team)
-      return saved
-    }
-  }
-}
-
-fn save_handout(edit tx: Tx, given: Handout) {
-  tx.must_change("""
-    update {access.tickets_to_move()}
-    set status = 'open', agent_id = {given.agent_id}, waits_for = null
-    where id = {given.ticket.id} and status = 'waiting'
-    """)
-
-  assigned = history.Assigned { agent_id: given.agent_id, skipped: given.skipped }
-  history.record(edit tx, given.ticket.id, :assigned(assigned))
-}
-
-// Other modules change a roster through this, so that none can make room and leave tickets waiting.
-// `change` isn't proved if it hands out a ticket or releases one.
-pub fn update_roster(
-  edit tx: Tx,
-  team: LockedTeam,
-  change: pure fn(edit Roster) fails error.Error,
-) -> Roster {
-  (_, saved) = team.update(edit tx, roster => {
-    change(edit roster)
-    Moves {}
-  })
-
-  drain_later_if_needed(edit tx, team, saved)
-  saved
-}
-
-// Keeps the ticket where it is until the transaction ends, and returns its team, or none for
-// triage. Fails with 404 unless it's among `visible`.
-pub fn lock_team_of(edit tx: Tx, visible: sql.Rows<access.Tickets>, id: Int) -> LockedTeam? {
-  var team: LockedTeam? = none
-
-  // Until it's locked, the ticket can go to another team or agent, so each lock needs a new look.
-  loop {
-    match error.found(tx.find<Location>(visible, id)).team_id {
-      some(team_id) if team?.id == some(team_id) => return team
-      some(team_id) => team = locked_team.lock(edit tx, team_id)
-      none => if lock_in_triage(edit tx, id) { return none }
-    }
-  }
-}
-
-// Triage has no lock, so this takes the ticket's own. Returns false if the ticket has left.
-fn lock_in_triage(edit tx: Tx, id: Int) -> Bool {
-  tx.one<Int>("""
-    select id from {access.tickets_to_move()} where id = {id} and status = 'triage'
-    for no key update
-    """)
-    is not none
-}
-
-// Gives the ticket's agent that room again. Fails with 409 unless it's open in the team.
-fn release(edit tx: Tx, team: LockedTeam, id: Int) -> Roster {
-  (_, saved) = team.update(edit tx, roster => {
-    roster.release(id)
-    Moves { released: id }
-  })
-
-  drain_later_if_needed(edit tx, team, saved)
-  saved
 }
 
 // Fails with 409 unless one of the team's agents has the ticket open.
@@ -221,7 +87,7 @@ pub fn reopen(edit tx: Tx, team: LockedTeam, id: Int, by_account: Int) -> Locati
 
   removed_agent_id = if named is none { was.agent_id } else { none }
   history.record(edit tx, id, :reopened(history.Reopened { by_account, removed_agent_id }))
-  offer_newcomer(edit tx, team, id)
+  offer_to_team(edit tx, team, id)
 }
 
 // Fails with 409 unless the ticket is in triage.
@@ -233,7 +99,7 @@ pub fn send_from_triage(edit tx: Tx, team: LockedTeam, id: Int, by_account: Int)
     else fail error.conflict("the ticket isn't in triage", code: "not_in_triage")
 
   history.record(edit tx, id, :sent_from_triage(history.Sent { team_id: team.id, by_account }))
-  offer_newcomer(edit tx, team, id)
+  offer_to_team(edit tx, team, id)
 }
 
 // `source` comes from `lock_team_of`. A `target` of none is triage, and `named` is its agent.
@@ -277,7 +143,7 @@ pub fn transfer(edit tx: Tx, id: Int, order: Transfer) -> Location {
     to_agent_id: ticket.waits_for,
   }))
 
-  offer_newcomer(edit tx, order.target else return locate(edit tx, id), id)
+  offer_to_team(edit tx, order.target else return locate(edit tx, id), id)
 }
 
 // The agent's open tickets go back to the team's queue, and those that waited for them stay in it.
@@ -294,37 +160,4 @@ pub fn remove_agent(edit tx: Tx, team: LockedTeam, agent_id: Int, by_account: In
   }))
 
   _ = update_roster(edit tx, team, roster => roster.leave(agent_id))
-}
-
-// ## Draining in the background
-// A job's owner is the team's id. It holds nothing else, since it serves the queue as it finds it,
-// and so it's harmless to run twice.
-
-data Drains {}
-Drains is jobs_sql.Queue<Text> { name = "drains" }
-
-fn drain_later(edit tx: Tx, team: LockedTeam) { Drains {}.add(edit tx, "{team.id}", "") }
-
-fn drain_later_if_needed(edit tx: Tx, team: LockedTeam, saved: Roster) {
-  if can_hand_out(edit tx, team, saved) { drain_later(edit tx, team) }
-}
-
-pub fn run_drains() {
-  // A team's second job would only hold a connection while it waited for the lock.
-  options = jobs.Options {
-    waits: jobs.doubling(1s, 1m),
-    give_up: :not_ever,
-    max_concurrent: 4,
-    max_concurrent_per_owner: 1,
-  }
-
-  Drains {}.run_calls(:exact, (owner: Text, _: jobs.Job<Text>) => drain(owner), options)
-}
-
-fn drain(owner: Str) {
-  team_id = owner.to_int() else panic("a drain's owner is a team's id")
-  db.transaction(tx => {
-    team = locked_team.wait_for_lock(edit tx, team_id)
-    _ = serve_queue(edit tx, team)
-  })
 }

@@ -10,8 +10,9 @@ import server/slots
 import server/verbs { Verbs }
 import ./access { AgentOrLead, Identity, Lead }
 import ./agents
-import ./dispatch { Location, Status }
+import ./dispatch
 import ./history
+import ./locations { Location, Status }
 import ./locked_team { LockedTeam }
 import ./roster
 import ./routing { Channel, Message }

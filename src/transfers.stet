@@ -2,7 +2,7 @@
 // values, with no database.
 import error
 import sql { Row }
-import ./dispatch { Status }
+import ./locations { Status }
 import ./roster { Waiting }
 import ./turns
 
