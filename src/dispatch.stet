@@ -57,23 +57,21 @@ fn add_ticket(edit tx: Tx, message: Message, team_id: Int?) -> Int {
     """))
 }
 
-// Fails with 409 unless one of the team's agents has the ticket open.
-pub fn close(edit tx: Tx, team: LockedTeam, id: Int, by_account: Int) -> Location {
-  _ = release(edit tx, team, id)
+// Fails with 409 unless the ticket is open.
+pub fn close(edit tx: Tx, ticket: LockedTicket, by_account: Int) -> Location {
+  id = ticket.location.id
+  _ = release(edit tx, ticket.team else fail roster.not_open(), id)
   tx.must_change("update {access.tickets_to_move()} set status = 'closed' where id = {id}")
   history.record(edit tx, id, :closed(history.Closed { by_account }))
   locate(edit tx, id)
 }
 
-pub fn not_closed() -> error.Error {
-  error.conflict("the ticket isn't closed", code: "not_closed")
-}
-
 // The ticket goes back through the queue, named for its agent, so it waits if they're offline or
-// full. `team` comes from `lock_team_of`. Fails with 409 unless the ticket is closed.
-pub fn reopen(edit tx: Tx, team: LockedTeam, id: Int, by_account: Int) -> Location {
-  was = locate(edit tx, id)
-  if was.status != :closed { fail not_closed() }
+// full. Fails with 409 unless the ticket is closed.
+pub fn reopen(edit tx: Tx, ticket: LockedTicket, by_account: Int) -> Location {
+  (id, was) = (ticket.location.id, ticket.location)
+  (:closed, some(team)) = (was.status, ticket.team)
+    else fail error.conflict("the ticket isn't closed", code: "not_closed")
 
   // If they've left the team, nobody is named, and the ticket is for the others.
   named = tx.one<Int>("""
@@ -102,24 +100,16 @@ pub fn send_from_triage(edit tx: Tx, team: LockedTeam, id: Int, by_account: Int)
   offer_to_team(edit tx, team, id)
 }
 
-// `source` comes from `lock_team_of`. A `target` of none is triage, and `named` is its agent.
-pub data Transfer {
-  source: LockedTeam?,
-  target: LockedTeam?,
-  named: Int?,
-  reason: Text,
-  by_account: Int,
-  is_by_lead: Bool,
-}
+// A `target` of none is triage, and `named` is its agent.
+pub data Transfer { target: LockedTeam?, named: Int?, reason: Text, by_account: Int }
 
-// Fails with 409 if an agent asks for a ticket that only waits for them.
-pub fn transfer(edit tx: Tx, id: Int, order: Transfer) -> Location {
+// The caller has already decided that this account may make the transfer.
+pub fn transfer(edit tx: Tx, locked: LockedTicket, order: Transfer) -> Location {
+  id = locked.location.id
   was = row.required(tx.find<Standing>(access.tickets_to_move(), id))
-  if not order.is_by_lead and was.agent_id != some(order.by_account) { fail roster.not_open() }
-
   team_id = order.target?.id
   ticket = transfers.requeue(was, team_id, order.named)
-  if was.status == :open and order.source is some(source) {
+  if was.status == :open and locked.team is some(source) {
     saved = release(edit tx, source, id)
     if team_id == was.team_id and not saved.has_agent_for(ticket) {
       fail error.conflict("no other agent in the team may take the ticket", code: "no_other_agent")

@@ -107,15 +107,13 @@ fn show_history(lead: Lead, edit tx: Tx, id: Int, paging: owned.Wanted<100>) -> 
 }
 
 fn close(user: AgentOrLead, edit tx: Tx, id: Int) -> Location {
-  team =
-    dispatch.lock_team_of(edit tx, access.visible_tickets(user), id) else fail roster.not_open()
-  dispatch.close(edit tx, team, id, access.account_id(user.caller.id))
+  ticket = dispatch.lock_ticket(edit tx, access.visible_tickets(user), id)
+  dispatch.close(edit tx, ticket, access.account_id(user.caller.id))
 }
 
 fn reopen(user: AgentOrLead, edit tx: Tx, id: Int) -> Location {
-  team =
-    dispatch.lock_team_of(edit tx, access.visible_tickets(user), id) else fail dispatch.not_closed()
-  dispatch.reopen(edit tx, team, id, access.account_id(user.caller.id))
+  ticket = dispatch.lock_ticket(edit tx, access.visible_tickets(user), id)
+  dispatch.reopen(edit tx, ticket, access.account_id(user.caller.id))
 }
 
 data Destination is Json { team_id: Int }
@@ -135,6 +133,7 @@ data NewTransfer is Json {
   triage: Bool? = none,
 }
 
+// The refusals have to stay in this order: 400, 403, 404 and 409.
 fn transfer(user: AgentOrLead, edit tx: Tx, id: Int, new: NewTransfer) -> Location {
   destinations = [new.team_id is not none, new.agent_id is not none, new.triage is not none]
   if destinations.count(is_given => is_given) != 1 or new.triage == some(false) {
@@ -145,16 +144,17 @@ fn transfer(user: AgentOrLead, edit tx: Tx, id: Int, new: NewTransfer) -> Locati
     fail error.forbidden("only a lead can name an agent")
   }
 
-  source = dispatch.lock_team_of(edit tx, access.visible_tickets(user), id)
+  ticket = dispatch.lock_ticket(edit tx, access.visible_tickets(user), id)
   target = lock_target(user, edit tx, new)
-  dispatch.transfer(edit tx, id, dispatch.Transfer {
-    source,
-    target,
-    named: new.agent_id,
-    reason: new.reason,
-    by_account: access.account_id(user.caller.id),
-    is_by_lead: access.is_lead(user),
-  })
+
+  // An agent also sees the tickets that only wait for them, but can't transfer those.
+  by_account = access.account_id(user.caller.id)
+  if not access.is_lead(user) and ticket.location.agent_id != some(by_account) {
+    fail roster.not_open()
+  }
+
+  order = dispatch.Transfer { target, named: new.agent_id, reason: new.reason, by_account }
+  dispatch.transfer(edit tx, ticket, order)
 }
 
 // Returns none for triage.

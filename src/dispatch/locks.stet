@@ -1,17 +1,20 @@
 // Keeps a ticket from moving while a request decides what to do with it.
 part of dispatch
 
-// Keeps the ticket where it is until the transaction ends, and returns its team, or none for
-// triage. Fails with 404 unless it's among `visible`.
-pub fn lock_team_of(edit tx: Tx, visible: sql.Rows<access.Tickets>, id: Int) -> LockedTeam? {
+// A ticket that stays where it is until the transaction ends. `team` is none in triage.
+pub type LockedTicket { pub readonly location: Location, team: LockedTeam? }
+
+// Fails with 404 unless the ticket is among `visible`.
+pub fn lock_ticket(edit tx: Tx, visible: sql.Rows<access.Tickets>, id: Int) -> LockedTicket {
   var team: LockedTeam? = none
 
   // Until it's locked, the ticket can go to another team or agent, so each lock needs a new look.
   loop {
-    match error.found(tx.find<Location>(visible, id)).team_id {
-      some(team_id) if team?.id == some(team_id) => return team
+    location = error.found(tx.find<Location>(visible, id))
+    match location.team_id {
+      some(team_id) if team?.id == some(team_id) => return LockedTicket { location, team }
       some(team_id) => team = locked_team.lock(edit tx, team_id)
-      none => if lock_in_triage(edit tx, id) { return none }
+      none => if lock_in_triage(edit tx, id) { return LockedTicket { location, team: none } }
     }
   }
 }
