@@ -9,11 +9,11 @@ import server/jobs
 import server/jobs_sql
 import server/row
 import ./access
+import ./conditions { Message }
 import ./history
 import ./locations { Location, Status }
 import ./locked_team { LockedTeam, Moves }
 import ./roster { Handout, Roster, Waiting }
-import ./routing { Message }
 import ./rules
 import ./transfers { Standing }
 

@@ -12,16 +12,16 @@ import server/slots
 import ./access { Identity, Role }
 import ./accounts
 import ./agents
+import ./conditions
 import ./database
 import ./dispatch
-import ./routing
 import ./rules
 import ./teams
 import ./tickets
 
 // Trying the rules can take seconds. `compute` lets other requests go on, and can't be called in a
 // transaction, which the database would end for being idle.
-claim before routing.Condition.matches(_, _) inside http.Request.compute { true }
+claim before conditions.Condition.matches(_, _) inside http.Request.compute { true }
 
 fn add_routes(edit router: http.Router<Identity>) {
   accounts.add_routes(edit router)

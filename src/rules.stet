@@ -7,8 +7,8 @@ import server/http
 import server/row
 import server/verbs { Verbs }
 import ./access { Identity, Lead }
+import ./conditions { Condition, Message, first_match, keywords_of }
 import ./keywords { Keywords }
-import ./routing { Condition, Message }
 
 pub fn add_routes(edit router: http.Router<Identity>) {
   router.query("GET /rules", show_current)
@@ -99,7 +99,7 @@ fn Rulebook.new(rules: [PlacedRule]) -> Rulebook {
 
   in_order = rules.sorted_by(rule => rule.position)
   conditions = in_order.map(rule => rule.parsed())
-  keywords = routing.keywords_of(conditions)
+  keywords = keywords_of(conditions)
   Rulebook { rules: in_order, conditions, keywords }
 }
 
@@ -114,7 +114,7 @@ fn Rulebook.first_rule(self, message: Message) -> PlacedRule? {
     }
   }
 
-  at = try routing.first_match(@conditions, message.scan(@keywords))
+  at = try first_match(@conditions, message.scan(@keywords))
   @rules[at]
 }
 
@@ -212,7 +212,7 @@ fn check_rules(lead: Lead, edit tx: Tx, rules: [Rule]) {
   named = rules.map(rule => rule.team_id)
   known = tx.all<Int>("select id from {access.teams(lead)} where id = any({named})")
   for at, rule in rules {
-    routing.check_new_condition(rule.condition) catch e {
+    conditions.check_new_condition(rule.condition) catch e {
       fail error.with_field(e, "rules[{at}].condition")
     }
 

@@ -10,12 +10,12 @@ import server/slots
 import server/verbs { Verbs }
 import ./access { AgentOrLead, Identity, Lead }
 import ./agents
+import ./conditions { Channel, Message }
 import ./dispatch
 import ./history
 import ./locations { Location, Status }
 import ./locked_team { LockedTeam }
 import ./roster
-import ./routing { Channel, Message }
 import ./rules { Verdict }
 import ./team_routes
 

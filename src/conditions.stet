@@ -1,4 +1,5 @@
-// Which team a ticket goes to. This is plain code on plain values, with no database.
+// What a ticket says, and the conditions that a rule can put on that. This is plain code on plain
+// values, with no database.
 import error
 import filters { Filter }
 import json { Json }
@@ -43,7 +44,8 @@ pub type Condition { filter: Filter }
 pub fn Condition.parse(text: Str) -> Condition {
   filter = filters.parse(text)
   if filter.paths() is none { fail error.bad_request("the condition is nested too deeply") }
-  check_parts(filter, Message { channel: :mail, sender: "anyone", subject: "" }.fields_as_sent())
+  sample = Message { channel: :mail, sender: "anyone", subject: "" }
+  check_for_every_rule(filter, sample.fields_as_sent())
   Condition { filter: with_folded_searches(filter) }
 }
 
@@ -68,12 +70,14 @@ fn folded(operand: filters.Operand) -> filters.Operand {
   }
 }
 
+// Saved rules have to pass this too, so put any new refusal in `check_for_new_rule`.
+//
 // An `and` or an `or` stops at the first part that decides it, so trying the whole filter on a
 // sample would miss a mistake in a later part.
-fn check_parts(filter: Filter, sample: filters.Record) {
+fn check_for_every_rule(filter: Filter, sample: filters.Record) {
   match filter {
     :all_of(parts) | :any_of(parts) | :none_of(parts) => {
-      for part in parts { check_parts(part, sample) }
+      for part in parts { check_for_every_rule(part, sample) }
     }
     :compare(left, comparison, right) => {
       if comparison == :like { check_like(left, right) }
@@ -120,12 +124,12 @@ fn check_types(comparison: Filter, sample: filters.Record) {
 
 // Fails with 400 unless a lead may save this condition. It asks for more than `parse`, which has to
 // go on accepting every rule that was ever saved.
-pub fn check_new_condition(text: Str) { check_mistakes(Condition.parse(text).filter) }
+pub fn check_new_condition(text: Str) { check_for_new_rule(Condition.parse(text).filter) }
 
-fn check_mistakes(filter: Filter) {
+fn check_for_new_rule(filter: Filter) {
   match filter {
     :all_of(parts) | :any_of(parts) | :none_of(parts) => {
-      for part in parts { check_mistakes(part) }
+      for part in parts { check_for_new_rule(part) }
     }
     :compare(operand, :equal, :value(value)) | :compare(:value(value), :equal, operand) => {
       check_channel(operand, value)
@@ -194,7 +198,7 @@ fn Scanned.passes(self, filter: Filter) -> Bool {
   }
 }
 
-// Returns the position of the first condition that the message meets, or none for triage.
+// Returns the position of the first condition that the message meets, if it meets any.
 pub fn first_match(conditions: [Condition], message: Scanned) -> Size? {
   claim (result is none) == every condition in conditions { not condition.matches(message) }
   claim if result is some(at) {
