@@ -11,13 +11,13 @@ import server/row
 import ./access
 import ./conditions { Message }
 import ./history
+import ./judging { Verdict }
 import ./locations { Location, Status }
 import ./locked_team { LockedTeam, Moves }
 import ./roster { Handout, Roster, Waiting }
-import ./rules
 import ./transfers { Standing }
 
-pub fn receive(edit tx: Tx, verdict: rules.Verdict) -> Location {
+pub fn receive(edit tx: Tx, verdict: Verdict) -> Location {
   // The ticket is added once, for the team of the rule that was picked, or for triage if none was.
   claim if succeeds { add_ticket.calls.size == 1 }
   claim before add_ticket(_, added, team_id) {

@@ -15,6 +15,7 @@ import ./agents
 import ./conditions
 import ./database
 import ./dispatch
+import ./rulebook
 import ./rules
 import ./teams
 import ./tickets
@@ -56,7 +57,7 @@ pub fn main() {
   // Up to four cores serve requests. They share what's created above, and the database's
   // connections. Each has its own copy of anything that's created inside this call
   // (`stet doc SERVICE.cores`).
-  with slots.Slots = slots.SlotTable.new(), rules.LastRulebook = rules.Shelf.new() {
+  with slots.Slots = slots.SlotTable.new(), rulebook.LastRulebook = rulebook.Shelf.new() {
     cores.each(config.core_count(port), _ => {
       with Db = opened {
         http.serve(

@@ -1,4 +1,5 @@
-// The ordered list of routing rules. It's replaced as a whole, and every version is kept.
+// The stored list of routing rules, and the routes by which leads read and edit it. It's replaced
+// as a whole, and every version is kept.
 import error
 import json { Json }
 import sql { Row }
@@ -7,8 +8,7 @@ import server/http
 import server/row
 import server/verbs { Verbs }
 import ./access { Identity, Lead }
-import ./conditions { Condition, Message, first_match, keywords_of }
-import ./keywords { Keywords }
+import ./conditions
 
 pub fn add_routes(edit router: http.Router<Identity>) {
   router.query("GET /rules", show_current)
@@ -31,110 +31,14 @@ pub data PlacedRule is Json, Row { position: Int, name: Text, condition: Text, t
 data Saving is Row { saved_by: Int, saved_at: Moment }
 data RuleList is Json { version: Int, saved_by: Int, saved_at: Moment, rules: List<PlacedRule> }
 
-fn current_version(edit tx: Tx) -> Int {
+pub fn current_version(edit tx: Tx) -> Int {
   row.required(
     tx.one<Int>("select version from {access.rule_lists()} order by version desc limit 1")
   )
 }
 
-fn rules_of(edit tx: Tx, version: Int) -> List<PlacedRule> {
+pub fn rules_of(edit tx: Tx, version: Int) -> List<PlacedRule> {
   tx.all<PlacedRule>("select * from {access.rules()} where version = {version} order by position")
-}
-
-// Only `judge` makes one. `rule` is the first that matched in that version, if any did.
-pub type Verdict {
-  pub readonly message: Message,
-  pub readonly version: Int,
-  pub readonly rule: PlacedRule?,
-}
-
-pub fn judge(request: http.Request, message: Message) -> Verdict {
-  claim if succeeds { result.message == message }
-  claim if succeeds {
-    last current_version returned latest and latest == result.version
-  }
-
-  claim if succeeds {
-    any rules_of(_, read) returned saved {
-      read == result.version and any rulebook_of(_, _) returned book {
-        is_permutation(book.rules, saved) and result.rule == book.first_rule(message)
-      }
-    }
-  }
-
-  (version, rules) = db.snapshot(tx => {
-    latest = current_version(edit tx)
-    (latest, rules_of(edit tx, latest))
-  })
-
-  book = rulebook_of(request, rules)
-  rule = request.compute(() => book.first_rule(message))
-  prove rule == book.first_rule(message)
-  Verdict { message, version, rule }
-}
-
-fn PlacedRule.parsed(self) -> Condition {
-  Condition.parse(@condition) catch _ { panic("a rule is checked before it's saved") }
-}
-
-// These are for claims. To a proof, their results are none if the rule's condition can't be tried.
-fn PlacedRule.known_condition(self) -> Condition? { @parsed() }
-
-fn PlacedRule.matches(self, message: Message, keywords: Keywords) -> Bool? {
-  (try @known_condition()).matches(message.scan(keywords))
-}
-
-// Rules that are ready to be tried, in order of position.
-type Rulebook { rules: List<PlacedRule>, conditions: List<Condition>, keywords: Keywords }
-  claim every at in 0..@rules.size {
-    every earlier in 0..at { @rules[earlier].position <= @rules[at].position }
-  }
-  claim @conditions.size == @rules.size
-  claim every at in 0..@rules.size {
-    identical(@rules[at].known_condition(), some(@conditions[at]))
-  }
-
-fn Rulebook.new(rules: [PlacedRule]) -> Rulebook {
-  claim is_permutation(result.rules, rules)
-
-  in_order = rules.sorted_by(rule => rule.position)
-  conditions = in_order.map(rule => rule.parsed())
-  keywords = keywords_of(conditions)
-  Rulebook { rules: in_order, conditions, keywords }
-}
-
-fn Rulebook.first_rule(self, message: Message) -> PlacedRule? {
-  claim if result is some(chosen) {
-    @rules.has(chosen) and chosen.matches(message, @keywords) == some(true)
-  }
-
-  claim every rule in @rules {
-    if rule.matches(message, @keywords) == some(true) {
-      result is some(chosen) and chosen.position <= rule.position
-    }
-  }
-
-  at = try first_match(@conditions, message.scan(@keywords))
-  @rules[at]
-}
-
-// Making a Rulebook takes much longer than trying it, so the cores share the last that was made.
-pub type Shelf { book: Frozen<Rulebook>? }
-
-pub fn Shelf.new() -> Shelf { Shelf { book: none } }
-fn Shelf.get(self) -> Frozen<Rulebook>? { @book }
-fn Shelf.put(edit self, take book: Frozen<Rulebook>) { @book = book }
-
-pub locked port LastRulebook = Shelf { get, put }
-
-fn rulebook_of(request: http.Request, rules: [PlacedRule]) -> Frozen<Rulebook> {
-  claim if succeeds { is_permutation(result.rules, rules) }
-
-  if LastRulebook.get() is some(last) and last.rules == rules { return last }
-
-  book = request.compute(() => Frozen.of(Rulebook.new(rules)))
-  LastRulebook.put(book)
-  book
 }
 
 fn show_current(lead: Lead, edit tx: Tx) -> RuleList {

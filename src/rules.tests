@@ -46,26 +46,6 @@ test "when two leads save the same version, only one succeeds" {
   })
 }
 
-test "tickets that arrive as the rules change are each judged by the version in their history" {
-  set_time_limit(2m)
-  with_server(() => {
-    teams = [add_team("billing"), add_team("sales")]
-    _ = set_rules([(`subject contains "refund"`, teams[0])])
-    _ = simulate(only: [], () => tasks.map_index(3, i => {
-      if i > 0 { return scene.submit("Refund my order") }
-      set_rules([(`subject contains "order"`, teams[1])])
-    }))
-
-    for id in 1..=2 {
-      matched = lead().get("/tickets/{id}/history")
-      expect matched.int_at("events.0.rule.team_id")
-        == teams[matched.int_at("events.0.rules_version") - 1]
-    }
-
-    expect scene.submit("Refund my order").int_at("team_id") == teams[1]
-  })
-}
-
 test "each version of the rules names the lead who saved it" {
   with_server(() => {
     lee = scene.add_account("lee", "lead")

@@ -6,23 +6,22 @@ import sql { Row }
 import server/db { Page, Tx }
 import server/http { Created, SignedIn }
 import server/owned
-import server/slots
 import server/verbs { Verbs }
 import ./access { AgentOrLead, Identity, Lead }
 import ./agents
-import ./conditions { Channel, Message }
+import ./conditions { Channel }
 import ./dispatch
 import ./history
+import ./judging { Verdict }
 import ./locations { Location, Status }
 import ./locked_team { LockedTeam }
 import ./roster
-import ./rules { Verdict }
 import ./team_routes
 
 pub fn add_routes(edit router: http.Router<Identity>) {
   // There's room for the largest ticket with every character escaped, and for the slowest rules.
   router.with(http.Options { max_body: 1 << 20, cpu: 10s }, group => {
-    team_routes.intake(edit group, "POST /tickets", judge, submit)
+    team_routes.intake(edit group, "POST /tickets", judging.judge_when_free, submit)
   })
 
   router.read("GET /tickets", list_tickets)
@@ -32,15 +31,6 @@ pub fn add_routes(edit router: http.Router<Identity>) {
   team_routes.change(edit router, "POST /tickets/:id/reopen", reopen)
   team_routes.change(edit router, "POST /tickets/:id/send", send_to_team)
   team_routes.change(edit router, "POST /tickets/:id/transfer", transfer)
-}
-
-// A burst is judged a few tickets at a time, since the helper threads refuse work when too much is
-// waiting. Its team isn't known yet, so there's a line for each power of ten in a ticket's size,
-// which keeps small tickets from waiting behind slow ones.
-fn judge(request: http.Request, message: Message) -> Verdict {
-  digits = "{message.subject.size + message.body.size}".size
-  slots.run_when_free("judging {digits}", () => 4, forever, () => rules.judge(request, message))
-    else fail team_routes.too_busy()
 }
 
 fn submit(_: SignedIn<Identity>, edit tx: Tx, verdict: Verdict) -> Created<Location> {

@@ -1,31 +1,9 @@
 import keys
 import server/scenarios { Reply }
-import ./scene { add_account, add_team, lead, mail, set_rules, ticket_ids, with_server }
+import ./scene { add_account, lead, mail, ticket_ids, with_server }
 
 with scenarios
 with Keys, keys.KeyChecks = scene.server_keys()
-
-test "a ticket goes to the team of the first rule that matches, or to triage" {
-  with_server(() => {
-    (billing, urgent) = (add_team("billing"), add_team("urgent"))
-    _ = set_rules([
-      (`priority >= 3 and subject contains "refund"`, billing),
-      ("priority >= 3", urgent),
-    ])
-
-    expect scene.submit("Refund, please", 3).int_at("team_id") == billing
-    expect scene.submit("It's on fire", 3).int_at("team_id") == urgent
-    expect scene.submit("Refund, please", 2).body
-      == `{"id":3,"status":"triage","team_id":null,"agent_id":null}`
-
-    // New rules apply to new tickets, and leave the others where they are.
-    _ = set_rules([("true", urgent), ("true", billing)])
-    expect scene.submit("Refund, please", 3).int_at("team_id") == urgent
-    expect ticket_ids(lead(), "status=triage") == [3]
-    expect ticket_ids(lead(), "status=waiting&team_id={billing}") == [1]
-    expect ticket_ids(lead(), "team_id={urgent}") == [2, 4]
-  })
-}
 
 test "an intake account hands in tickets, and can't read them" {
   with_server(() => {
@@ -116,25 +94,5 @@ test "a team's queue is listed and paged like any other tickets" {
       expect ticket_ids(client, "status=waiting&team_id={team}&agent_id={ann.id}").is_empty()
       expect ticket_ids(client, "status=waiting&team_id={team + 1}").is_empty()
     }
-  })
-}
-
-test "a search ignores capitals outside ASCII, and the ticket is stored as it was sent" {
-  with_server(() => {
-    billing = add_team("billing")
-    _ = set_rules([
-      (`subject contains "возврат"`, billing),
-      (`subject like "%rückerstattung"`, billing),
-    ])
-
-    for at, subject in ["ВОЗВРАТ денег", "Bitte RÜCKERSTATTUNG"] {
-      expect scene.submit(subject).text_at("status") == "waiting"
-      expect lead().get("/tickets/{at + 1}/history").int_at("events.0.rule.position") == at + 1
-      expect lead().get("/tickets/{at + 1}").text_at("subject") == subject
-    }
-
-    expect scene.submit("Bitte Ruckerstattung").text_at("status") == "triage"
-    _ = set_rules([(`subject = "возврат"`, billing)])
-    expect scene.submit("Возврат").text_at("status") == "triage"
   })
 }
