@@ -142,6 +142,11 @@ pub fn visible_tickets(user: AgentOrLead) -> sql.Rows<Tickets> {
   everyones.where_any(["agent_id = {id}", "waits_for = {id}"])
 }
 
+// The only waiting tickets that an agent sees.
+pub fn tickets_named_for(user: AgentOrLead) -> sql.Rows<Tickets> {
+  Tickets.rows().read_only().where("waits_for = {account_id(user.caller.id)}")
+}
+
 // Everyone's, with no caller. package.stet lets only dispatch.stet call this.
 pub fn tickets_to_move() -> sql.Writable<Tickets, sql.Everyone> { Tickets.rows() }
 

@@ -3,11 +3,11 @@ import error
 import format { Flat }
 import json { Json }
 import sql { Row }
-import server/db { Page, Tx }
+import server/db { Page, PageRequest, Tx }
 import server/http { Created, SignedIn }
 import server/owned
 import server/verbs { Verbs }
-import ./access { AgentOrLead, Identity, Lead }
+import ./access { AgentOrLead, Identity, Lead, Tickets }
 import ./agents
 import ./conditions { Channel }
 import ./dispatch
@@ -57,31 +57,37 @@ data Search is http.Query { status: Status? = none, team_id: Int? = none, agent_
 
 // The oldest comes first, which is the order that a queue is served in.
 fn list_tickets(user: AgentOrLead, search: Search, paging: owned.Wanted<100>) -> Page<Summary> {
-  var rows = access.visible_tickets(user)
-  if search.agent_id is some(agent_id) { rows = rows.where("agent_id = {agent_id}") }
+  (visible, wanted) = (access.visible_tickets(user), paging.page())
 
-  // These find the same tickets as the filters below, but without reading other teams' queues.
-  if search.status == some(:waiting) {
-    if not access.is_lead(user) {
-      rows = rows.where("waits_for = {access.account_id(user.caller.id)}")
-    } else if search.team_id is some(team_id) {
-      return page_of_queue(dispatch.queue_of(rows, team_id), paging.page())
-    }
+  // Queues can be very long, so a search for waiting tickets starts from as few as it can.
+  match (search.status, search.team_id, access.is_lead(user)) {
+    (some(:waiting), _, false) => search.page_of(access.tickets_named_for(user), wanted)
+    (some(:waiting), some(team_id), true) => search.page_of_queue(visible, team_id, wanted)
+    else => search.page_of(visible, wanted)
   }
-
-  if search.status is some(status) { rows = rows.where("status = {status}") }
-  if search.team_id is some(team_id) { rows = rows.where("team_id = {team_id}") }
-  db.page<Summary>(rows, "id", paging.page())
 }
 
-fn page_of_queue(queue: sql.Rows<access.Tickets>, wanted: db.PageRequest) -> Page<Summary> {
-  rows: sql.Rows<Summary> = """
-    select id + 0 as id, status, team_id, agent_id, waits_for, channel, sender, subject, priority,
-      received_at
-    from {queue}
-    """
+fn Search.page_of(self, tickets: sql.Rows<Tickets>, wanted: PageRequest) -> Page<Summary> {
+  db.page<Summary>(@narrow(tickets), "id", wanted)
+}
 
-  db.page<Summary>(rows, "id", wanted)
+fn Search.page_of_queue(
+  self,
+  tickets: sql.Rows<Tickets>,
+  team_id: Int,
+  wanted: PageRequest,
+) -> Page<Summary> {
+  // The queue stands for these two filters, which would let Postgres choose another index.
+  rest = Search { ..self, status: none, team_id: none }
+  db.page<Summary>(dispatch.queue_of<Summary>(rest.narrow(tickets), team_id), "id", wanted)
+}
+
+fn Search.narrow(self, tickets: sql.Rows<Tickets>) -> sql.Rows<Tickets> {
+  var rows = tickets
+  if @status is some(status) { rows = rows.where("status = {status}") }
+  if @team_id is some(team_id) { rows = rows.where("team_id = {team_id}") }
+  if @agent_id is some(agent_id) { rows = rows.where("agent_id = {agent_id}") }
+  rows
 }
 
 data Ticket is Row { summary: Flat<Summary>, body: Text, transfer_reason: Text? }

@@ -5,17 +5,26 @@ part of dispatch
 // long.
 const batch_size = 20
 
-// The tickets that wait in a team's queue. Sort them by `id + 0`. Only the index ticket_by_queue
-// fits those two expressions. Given plain columns, Postgres may look for the oldest by reading
-// every team's tickets in order of id.
-pub fn queue_of(tickets: sql.Rows<access.Tickets>, team_id: Int) -> sql.Rows<access.Tickets> {
-  tickets.where("case when status = 'waiting' then team_id end = {team_id}")
+// The tickets that wait in a team's queue, with R's columns. Sort them by `id`.
+//
+// Given plain columns, Postgres may look for the oldest by reading every team's tickets in order of
+// id. So this finds them by a `case`, and gives `id + 0` as their `id`, since only the index
+// ticket_by_queue fits those two. The table's own `id` is its first column, which is renamed.
+pub fn queue_of<R: sql.Row + record of sql.Row>(
+  tickets: sql.Rows<access.Tickets>,
+  team_id: Int,
+) -> sql.Rows<R> {
+  """
+    select * from (
+      select *, id + 0 as id from {tickets}
+      where case when status = 'waiting' then team_id end = {team_id}) queue (stored_id)
+    """
 }
 
 // The front of the queue, without the tickets that are only for agents who are offline or full. The
 // database doesn't count anyone's load until it meets a ticket that isn't for everyone.
 fn oldest_to_offer(edit tx: Tx, team: LockedTeam, most: Int) -> List<Waiting> {
-  queue = queue_of(access.tickets_to_move().read_only(), team.id)
+  queue = queue_of<Waiting>(access.tickets_to_move().read_only(), team.id)
   tx.all<Waiting>("""
     with available as (
       select id from {access.agents_to_serve()}
@@ -27,7 +36,7 @@ fn oldest_to_offer(edit tx: Tx, team: LockedTeam, most: Int) -> List<Waiting> {
       when waits_for is not null then waits_for in (select id from available)
       when cardinality(handed_back_by) > 0 then not handed_back_by @> array(select id from available)
       else true end
-    order by id + 0 limit {most}
+    order by id limit {most}
     """)
 }
 
