@@ -55,7 +55,24 @@ fn find_owner(take hash: [u8; 32]) -> auth.LookupResult<Identity> {
 // Idempotency keys go by this, so they outlast a change of token.
 fn name_of(caller: Identity) -> Text { "{caller.account_id}" }
 
-pub fn account_id(caller: Identity) -> Int { caller.account_id }
+// Returns the account of a Lead or an AgentOrLead.
+pub fn account_id(caller: any HasAccount) -> Int { caller.account() }
+
+// The library keeps an Identity in a field named `id`, which each kind of caller has in a different
+// place. A line can't be for just a Staff<Identity>, so Identity has one too.
+pub trait HasAccount { account(self) -> Int }
+
+pub Identity is HasAccount {
+  fn account(self) -> Int { @account_id }
+}
+
+pub Staff<C: HasAccount> is HasAccount {
+  fn account(self) -> Int { @id.account() }
+}
+
+pub verbs.HasRole<C: HasAccount, least> is HasAccount {
+  fn account(self) -> Int { @caller.id.account() }
+}
 
 // ## Tables
 
@@ -73,10 +90,10 @@ pub fn accounts(lead: Lead) -> sql.Writable<Accounts, sql.Everyone> {
 // The lead's own account, or no row if the token that they signed in with has since been ended or
 // replaced.
 pub fn account_with_same_token(lead: Lead) -> sql.Rows<Accounts> {
-  caller = lead.id
+  identity: Identity = lead.id
   accounts(lead)
     .read_only()
-    .where("id = {caller.account_id} and token_hash is not distinct from {caller.token_hash}")
+    .where("id = {account_id(lead)} and token_hash is not distinct from {identity.token_hash}")
 }
 
 pub type Teams {}
@@ -113,7 +130,7 @@ pub fn assignments_to_count() -> sql.Rows<Assignments> { Assignments.rows().read
 pub fn visible_agents(user: AgentOrLead) -> sql.Rows<Agents> {
   everyone = Agents.rows().read_only()
   if is_lead(user) { return everyone }
-  everyone.where("id = {account_id(user.caller.id)}")
+  everyone.where("id = {account_id(user)}")
 }
 
 pub type RuleLists {}
@@ -138,13 +155,13 @@ pub fn tickets(_: Lead) -> sql.Rows<Tickets> { Tickets.rows().read_only() }
 pub fn visible_tickets(user: AgentOrLead) -> sql.Rows<Tickets> {
   everyones = Tickets.rows().read_only()
   if is_lead(user) { return everyones }
-  id = account_id(user.caller.id)
+  id = account_id(user)
   everyones.where_any(["agent_id = {id}", "waits_for = {id}"])
 }
 
 // The only waiting tickets that an agent sees.
 pub fn tickets_named_for(user: AgentOrLead) -> sql.Rows<Tickets> {
-  Tickets.rows().read_only().where("waits_for = {account_id(user.caller.id)}")
+  Tickets.rows().read_only().where("waits_for = {account_id(user)}")
 }
 
 // Everyone's, with no caller. package.stet lets only dispatch.stet call this.

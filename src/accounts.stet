@@ -9,6 +9,7 @@ import server/owned
 import server/row
 import server/verbs { Verbs }
 import ./access { Identity, Lead, Role }
+import ./names { Name }
 
 pub fn add_routes(edit router: http.Router<Identity>) {
   router.change("POST /accounts", add_account)
@@ -18,8 +19,6 @@ pub fn add_routes(edit router: http.Router<Identity>) {
   // A token is never stored, so a retry can't be sent the same one. It gets a new one.
   router.change("POST /accounts/:id/token", replace_token, key: :ignored)
 }
-
-type Name = Text where 1 <= it.char_count() <= 100
 
 data NewAccount is Json { name: Name, role: Role }
 data Added is Json, Row { id: Int }
@@ -47,7 +46,7 @@ fn list_accounts(lead: Lead, paging: owned.Wanted<100>) -> Page<Account> {
 // The account's last token stops working. `must_change` fails with 404 if no row matches.
 fn replace_token(lead: Lead, edit tx: Tx, id: Int) -> http.Response {
   check_not_admin(id)
-  issuer = access.account_id(lead.id)
+  issuer = access.account_id(lead)
 
   // The lock keeps the issuer's own token from changing after it's checked. Both rows are locked in
   // one order, so that two leads who issue each other's don't deadlock.

@@ -75,5 +75,5 @@ fn change_agent(user: AgentOrLead, edit tx: Tx, id: Int, changes: Changes) -> Ag
 fn remove_agent(lead: Lead, edit tx: Tx, id: Int) {
   team_id = error.found(tx.one<Int>("select team_id from {access.agents(lead)} where id = {id}"))
   team = locked_team.lock(edit tx, team_id)
-  dispatch.remove_agent(edit tx, team, id, access.account_id(lead.id))
+  dispatch.remove_agent(edit tx, team, id, access.account_id(lead))
 }

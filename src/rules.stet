@@ -9,6 +9,7 @@ import server/row
 import server/verbs { Verbs }
 import ./access { Identity, Lead }
 import ./conditions
+import ./names { Name }
 
 pub fn add_routes(edit router: http.Router<Identity>) {
   router.query("GET /rules", show_current)
@@ -19,7 +20,6 @@ pub fn add_routes(edit router: http.Router<Identity>) {
   )
 }
 
-type Name = Text where 1 <= it.char_count() <= 100
 type ConditionText = Text where it.char_count() <= 1000
 
 // A rule as a lead sends it. The list's order decides its place, and `position` only has to agree.
@@ -79,7 +79,7 @@ fn replace_rules(lead: Lead, edit tx: Tx, new: Replacement) -> Saved {
   // If two leads save at once, the primary key lets only one have the next version.
   version = tx.execute_one<Int>("""
     insert into {access.rule_lists_to_write(lead)} (version, saved_by)
-    values ({new.version + 1}, {access.account_id(lead.id)})
+    values ({new.version + 1}, {access.account_id(lead)})
     on conflict (version) do nothing returning version
     """)
     else fail stale_version()

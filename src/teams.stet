@@ -8,14 +8,13 @@ import server/owned
 import server/row_ids { Id }
 import server/verbs { Verbs }
 import ./access { AgentOrLead, Identity, Lead, Teams }
+import ./names { Name }
 
 pub fn add_routes(edit router: http.Router<Identity>) {
   router.change("POST /teams", add_team)
   router.read("GET /teams", list_teams)
   router.query("GET /teams/:id", show_team)
 }
-
-type Name = Text where 1 <= it.char_count() <= 100
 
 data NewTeam is Json { name: Name }
 data Team is Json, Row { id: Id<Teams>, name: Text }

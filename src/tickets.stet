@@ -104,12 +104,12 @@ fn show_history(lead: Lead, edit tx: Tx, id: Int, paging: owned.Wanted<100>) -> 
 
 fn close(user: AgentOrLead, edit tx: Tx, id: Int) -> Location {
   ticket = dispatch.lock_ticket(edit tx, access.visible_tickets(user), id)
-  dispatch.close(edit tx, ticket, access.account_id(user.caller.id))
+  dispatch.close(edit tx, ticket, access.account_id(user))
 }
 
 fn reopen(user: AgentOrLead, edit tx: Tx, id: Int) -> Location {
   ticket = dispatch.lock_ticket(edit tx, access.visible_tickets(user), id)
-  dispatch.reopen(edit tx, ticket, access.account_id(user.caller.id))
+  dispatch.reopen(edit tx, ticket, access.account_id(user))
 }
 
 data Destination is Json { team_id: Int }
@@ -117,7 +117,7 @@ data Destination is Json { team_id: Int }
 fn send_to_team(lead: Lead, edit tx: Tx, id: Int, to: Destination) -> Location {
   _ = error.found(tx.find<Location>(access.tickets(lead), id))
   team = locked_team.lock(edit tx, to.team_id)
-  dispatch.send_from_triage(edit tx, team, id, access.account_id(lead.id))
+  dispatch.send_from_triage(edit tx, team, id, access.account_id(lead))
 }
 
 type Reason = Text where 1 <= it.char_count() <= 500
@@ -144,7 +144,7 @@ fn transfer(user: AgentOrLead, edit tx: Tx, id: Int, new: NewTransfer) -> Locati
   target = lock_target(user, edit tx, new)
 
   // An agent also sees the tickets that only wait for them, but can't transfer those.
-  by_account = access.account_id(user.caller.id)
+  by_account = access.account_id(user)
   if not access.is_lead(user) and ticket.location.agent_id != some(by_account) {
     fail roster.not_open()
   }
