@@ -5,7 +5,7 @@ import server/db { Tx }
 import server/db_group
 import ./access
 import ./roster { Handout, Roster }
-import ./turns
+import ./terms
 
 // A team whose roster and queue no other transaction can change until this one ends. Lock the team
 // before writing any of its tickets, so that no two transactions wait for each other.
@@ -60,16 +60,16 @@ pub fn LockedTeam.update(
 
 fn keep_rules(edit team: Roster, change: pure fn(edit Roster) -> Moves fails error.Error) -> Moves {
   claim if succeeds and (old team).is_valid() { team.is_valid() }
-  claim if succeeds and (old team).is_valid() { roster.keeps_turns(old team, team) }
-  claim if succeeds { roster.keeps_holders(old team, team) }
-  claim if succeeds { roster.spares_offline(old team, team) }
+  claim if succeeds and (old team).is_valid() { terms.keeps_turns(old team, team) }
+  claim if succeeds { terms.keeps_holders(old team, team) }
+  claim if succeeds { terms.spares_offline(old team, team) }
 
   // Turns are judged from the team as it was loaded, so a change that makes room has to be saved
   // before the one that hands out tickets.
-  claim if succeeds { turns.are_in_turn(old team, result.handouts) }
-  claim if succeeds { turns.opens_just(old team, result.handouts, team) }
-  claim if succeeds { turns.moves_just(old team, result.handouts, team) }
-  claim if succeeds and (old team).is_valid() { roster.keeps_open(old team, team, result.released) }
+  claim if succeeds { terms.are_in_turn(old team, result.handouts) }
+  claim if succeeds { terms.opens_just(old team, result.handouts, team) }
+  claim if succeeds { terms.moves_just(old team, result.handouts, team) }
+  claim if succeeds and (old team).is_valid() { terms.keeps_open(old team, team, result.released) }
 
   change(edit team)
 }

@@ -8,7 +8,7 @@ import error
 import json { Json }
 import maps
 import sql { Row }
-import ./turns
+import ./terms
 
 // A change loads all of a team's open tickets, so these two bound its cost.
 pub type Capacity = Int where 0 <= it <= 100
@@ -47,50 +47,6 @@ pub proof fn nobody_is_overloaded(team: Roster, id: Int) {
   claim team.load(id) <= (team.agents.get(id)?.capacity else 0)
 }
 
-// An agent goes to the back of the line if they received a ticket, and otherwise keeps their place.
-pub spec fn keeps_turns(earlier: Roster, later: Roster) -> Bool {
-  every id: Int {
-    if earlier.agents.get(id) is some(was) and later.agents.get(id) is some(now) {
-      if later.load(id) > earlier.load(id) {
-        now.place >= earlier.line.next_place
-      } else {
-        now.place == was.place
-      }
-    }
-  }
-}
-
-// An open ticket is never given to a second agent.
-pub spec fn keeps_holders(earlier: Roster, later: Roster) -> Bool {
-  every id: Int {
-    if earlier.open.get(id) is some(was) and later.open.get(id) is some(now) { now == was }
-  }
-}
-
-// A ticket stays open unless it's the one that was released, or its agent has left the team.
-pub spec fn keeps_open(earlier: Roster, later: Roster, released: Int?) -> Bool {
-  every id: Int {
-    if earlier.open.get(id) is some(held) {
-      later.open.has(id) == (released != some(id) and later.agents.has(held.agent_id))
-    }
-  }
-}
-
-// Someone who is away comes back to no more tickets than they left.
-pub spec fn spares_offline(earlier: Roster, later: Roster) -> Bool {
-  every id: Int {
-    if later.agents.get(id) is some(now) and not now.is_online {
-      later.load(id) <= earlier.load(id)
-    }
-  }
-}
-
-spec fn keeps_others(earlier: Roster, later: Roster, agent_id: Int) -> Bool {
-  every id: Int {
-    id == agent_id or later.agents.get(id) == earlier.agents.get(id)
-  }
-}
-
 // Everyone's `load`, in one pass over the open tickets. It leaves out an agent who has none.
 fn Roster.loads(self) -> Map<Int, Int> {
   claim every id: Int { (result.get(id) else 0) == @load(id) }
@@ -112,7 +68,7 @@ fn Roster.loads(self) -> Map<Int, Int> {
 pub data Waiting is Row { id: Int, waits_for: Int? = none, handed_back_by: List<Int> = [] }
 
 pub fn Waiting.allows(self, agent_id: Int) -> Bool {
-  claim result == turns.may_take(self, agent_id)
+  claim result == terms.may_take(self, agent_id)
 
   named = @waits_for else return not @handed_back_by.has(agent_id)
   named == agent_id
@@ -154,7 +110,7 @@ pub fn Roster.next_agent(self, ticket: Waiting) -> Int? {
 
 // Whether any of the team's agents may take the ticket, even if not yet.
 pub fn Roster.has_agent_for(self, ticket: Waiting) -> Bool {
-  claim result == any id, _ in @agents { turns.may_take(ticket, id) }
+  claim result == any id, _ in @agents { terms.may_take(ticket, id) }
 
   @agents.any((id, _) => ticket.allows(id))
 }
@@ -238,8 +194,8 @@ pub fn Roster.assign(edit self, ticket: Waiting) -> Handout? {
   }
 
   claim if (old self).is_valid() { @is_valid() }
-  claim if result is some(given) { turns.is_next(old self, [], ticket, given.agent_id) }
-  claim if result is some(given) { turns.explains_skips(old self, [], given) }
+  claim if result is some(given) { terms.is_next(old self, [], ticket, given.agent_id) }
+  claim if result is some(given) { terms.explains_skips(old self, [], given) }
 
   agent_id = try @next_agent(ticket)
   skipped = @skipped_for(ticket, @agents[agent_id].place)
@@ -252,22 +208,22 @@ pub fn Roster.assign(edit self, ticket: Waiting) -> Handout? {
 // Assigns the tickets in order, and passes over those that nobody can take.
 pub fn Roster.assign_all(edit self, tickets: [Waiting]) -> List<Handout> {
   claim result.size <= tickets.size
-  claim turns.follows(tickets, result)
-  claim turns.leaves_none_behind(tickets, result, self)
-  claim turns.serves_in_order(tickets, result)
-  claim keeps_turns(old self, self) and keeps_holders(old self, self)
-  claim spares_offline(old self, self)
+  claim terms.follows(tickets, result)
+  claim terms.leaves_none_behind(tickets, result, self)
+  claim terms.serves_in_order(tickets, result)
+  claim terms.keeps_turns(old self, self) and terms.keeps_holders(old self, self)
+  claim terms.spares_offline(old self, self)
   claim if (old self).is_valid() { @is_valid() }
-  claim turns.are_in_turn(old self, result)
-  claim turns.opens_just(old self, result, self)
-  claim turns.moves_just(old self, result, self)
-  claim if (old self).is_valid() { keeps_open(old self, self, none) }
+  claim terms.are_in_turn(old self, result)
+  claim terms.opens_just(old self, result, self)
+  claim terms.moves_just(old self, result, self)
+  claim if (old self).is_valid() { terms.keeps_open(old self, self, none) }
 
   var handouts = List<Handout>()
   for at, ticket in tickets {
     invariant if (old self).is_valid() { @is_valid() }
-    invariant spares_offline(old self, self)
-    invariant keeps_turns(old self, self) and @line.next_place >= (old self).line.next_place
+    invariant terms.spares_offline(old self, self)
+    invariant terms.keeps_turns(old self, self) and @line.next_place >= (old self).line.next_place
     invariant every id: Int {
       @load(id) >= (old self).load(id) and @agents.has(id) == (old @agents).has(id)
     }
@@ -276,13 +232,13 @@ pub fn Roster.assign_all(edit self, tickets: [Waiting]) -> List<Handout> {
       if (old @open).has(id) { @open.get(id) == (old @open).get(id) }
     }
 
-    invariant turns.is_after(old self, handouts, self)
-    invariant turns.are_in_turn(old self, handouts)
-    invariant turns.opens_just(old self, handouts, self)
+    invariant terms.is_after(old self, handouts, self)
+    invariant terms.are_in_turn(old self, handouts)
+    invariant terms.opens_just(old self, handouts, self)
     invariant every given in handouts { tickets[..at].has(given.ticket) }
-    invariant turns.follows(tickets, handouts)
-    invariant turns.leaves_none_behind(tickets[..at], handouts, self)
-    invariant turns.serves_in_order(tickets, handouts)
+    invariant terms.follows(tickets, handouts)
+    invariant terms.leaves_none_behind(tickets[..at], handouts, self)
+    invariant terms.serves_in_order(tickets, handouts)
 
     spec before = self
     given = @assign(ticket) else {
@@ -290,8 +246,8 @@ pub fn Roster.assign_all(edit self, tickets: [Waiting]) -> List<Handout> {
       break
     }
 
-    proof turns.one_more(old self, handouts, before, given)
-    proof turns.one_more_in_order(tickets, at, handouts, before, given)
+    proof terms.one_more(old self, handouts, before, given)
+    proof terms.one_more_in_order(tickets, at, handouts, before, given)
     handouts.push(given)
   }
 
@@ -317,7 +273,7 @@ pub fn Roster.join(edit self, agent_id: Int, capacity: Capacity, is_online: Bool
     @agents.get(agent_id) == some(Agent { capacity, is_online, place: old @line.next_place })
   }
 
-  claim keeps_others(old self, self, agent_id)
+  claim terms.keeps_others(old self, self, agent_id)
 
   if @agents.size >= max_agents {
     fail error.conflict("a team can have {max_agents} agents", code: "team_full")
@@ -329,7 +285,7 @@ pub fn Roster.join(edit self, agent_id: Int, capacity: Capacity, is_online: Bool
 
 pub fn Roster.leave(edit self, agent_id: Int) {
   claim succeeds == (old @agents).has(agent_id)
-  claim not @agents.has(agent_id) and keeps_others(old self, self, agent_id)
+  claim not @agents.has(agent_id) and terms.keeps_others(old self, self, agent_id)
 
   _ = error.found(@agents.swap_remove(agent_id))
   @open.retain((_, held) => held.agent_id != agent_id)
@@ -341,7 +297,7 @@ pub fn Roster.set_online(edit self, agent_id: Int, is_online: Bool) {
     @agents.get(agent_id) == some(Agent { ..(old @agents)[agent_id], is_online })
   }
 
-  claim keeps_others(old self, self, agent_id)
+  claim terms.keeps_others(old self, self, agent_id)
 
   edit agent = @agents.get(agent_id) else fail error.not_found()
   agent.is_online = is_online
@@ -353,7 +309,7 @@ pub fn Roster.set_capacity(edit self, agent_id: Int, capacity: Capacity) {
     @agents.get(agent_id) == some(Agent { ..(old @agents)[agent_id], capacity })
   }
 
-  claim keeps_others(old self, self, agent_id)
+  claim terms.keeps_others(old self, self, agent_id)
 
   load = @load(agent_id)
   edit agent = @agents.get(agent_id) else fail error.not_found()

@@ -4,7 +4,7 @@ import error
 import sql { Row }
 import ./locations { Status }
 import ./roster { Waiting }
-import ./turns
+import ./terms
 
 // Where a ticket is, and who may take it.
 pub data Standing is Row {
@@ -34,7 +34,7 @@ pub fn requeue(ticket: Standing, team_id: Int?, named: Int?) -> Waiting {
 
   // A transfer within a team never lets the ticket go straight back to the agent who had it.
   claim if succeeds and team_id == ticket.team_id and ticket.agent_id is some(holder) {
-    not turns.may_take(result, holder)
+    not terms.may_take(result, holder)
   }
 
   if ticket.status == :closed { fail error.conflict("the ticket is closed", code: "closed") }

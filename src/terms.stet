@@ -1,8 +1,59 @@
-// What it means to hand out tickets in turn. These are terms for claims, and never run. They share
-// nothing with the code that picks an agent, apart from the count of an agent's tickets.
-//
-// In each, `start` is the team before a change, and `given` is the change's handouts so far.
+// The terms for claims about a team. They never run, and share nothing with the code that changes a
+// team, apart from the count of an agent's tickets.
 import ./roster { Handout, Roster, Waiting }
+
+// ## What a change keeps
+// In each, `earlier` is the team before the change, and `later` is the team after it.
+
+// An agent goes to the back of the line if they now hold more tickets, and otherwise keeps their
+// place. `moves_just` goes by the handouts that a change reports, and this goes by the loads alone.
+// So only this refuses a change that both releases an agent's ticket and hands them another.
+pub spec fn keeps_turns(earlier: Roster, later: Roster) -> Bool {
+  every id: Int {
+    if earlier.agents.get(id) is some(was) and later.agents.get(id) is some(now) {
+      if later.load(id) > earlier.load(id) {
+        now.place >= earlier.line.next_place
+      } else {
+        now.place == was.place
+      }
+    }
+  }
+}
+
+// An open ticket is never given to a second agent.
+pub spec fn keeps_holders(earlier: Roster, later: Roster) -> Bool {
+  every id: Int {
+    if earlier.open.get(id) is some(was) and later.open.get(id) is some(now) { now == was }
+  }
+}
+
+// A ticket stays open unless it's the one that was released, or its agent has left the team.
+pub spec fn keeps_open(earlier: Roster, later: Roster, released: Int?) -> Bool {
+  every id: Int {
+    if earlier.open.get(id) is some(held) {
+      later.open.has(id) == (released != some(id) and later.agents.has(held.agent_id))
+    }
+  }
+}
+
+// Someone who is away comes back to no more tickets than they left.
+pub spec fn spares_offline(earlier: Roster, later: Roster) -> Bool {
+  every id: Int {
+    if later.agents.get(id) is some(now) and not now.is_online {
+      later.load(id) <= earlier.load(id)
+    }
+  }
+}
+
+// Every agent but this one is as they were.
+pub spec fn keeps_others(earlier: Roster, later: Roster, agent_id: Int) -> Bool {
+  every id: Int {
+    id == agent_id or later.agents.get(id) == earlier.agents.get(id)
+  }
+}
+
+// ## Handing out tickets in turn
+// In each, `start` is the team before a change, and `given` is the change's handouts so far.
 
 pub spec fn may_take(ticket: Waiting, id: Int) -> Bool {
   match ticket.waits_for {
@@ -94,7 +145,8 @@ pub spec fn opens_just(start: Roster, given: [Handout], end: Roster) -> Bool {
   }
 }
 
-// Only the handouts have moved anyone in the line, and a newcomer is behind everyone who was there.
+// Only the handouts have moved anyone in the line, and a new agent is behind everyone who was
+// there.
 pub spec fn moves_just(start: Roster, given: [Handout], end: Roster) -> Bool {
   every id: Int {
     if end.agents.get(id) is some(agent) {
